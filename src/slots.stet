@@ -1,0 +1,39 @@
+// Slots, and the spectrum that they occupy.
+
+// A marked field of a plan, such as `bands[0].channels[2].centre`, and the value that it holds.
+pub data Field { path: Text, mhz: Int }
+
+// A centre, with the width and the guard that apply to it. The guard is added on each side.
+pub data Slot { centre: Field, width: Field, guard: Field? }
+
+// A stretch of spectrum. It's measured in half megahertz, so that an odd width isn't rounded.
+pub data Span { low: i128, high: i128 }
+
+pub fn Slot.guarded_span(self) -> Span {
+  reach = i128(@width.mhz) + 2 * i128(@guard?.mhz else 0)
+  Span { low: 2 * i128(@centre.mhz) - reach, high: 2 * i128(@centre.mhz) + reach }
+}
+
+// Says whether a frequency is in a slot's guarded interval, and not just on its boundary. It's
+// given in quarter megahertz, so that there's one to name between any two different edges.
+pub spec fn is_inside(quarters: Int, slot: Slot) -> Bool {
+  guard = slot.guard?.mhz else 0
+  4 * (slot.centre.mhz - guard) - 2 * slot.width.mhz
+    < quarters
+    < 4 * (slot.centre.mhz + guard) + 2 * slot.width.mhz
+}
+
+pub spec fn share_spectrum(a: Slot, b: Slot) -> Bool {
+  any quarters: i128 { is_inside(quarters, a) and is_inside(quarters, b) }
+}
+
+pub fn Span.overlaps(self, other: Span) -> Bool { max(@low, other.low) < min(@high, other.high) }
+
+pub proof fn spans_overlap_when_slots_do(a: Slot, b: Slot) {
+  claim a.guarded_span().overlaps(b.guarded_span()) == share_spectrum(a, b)
+
+  spec start = 2 * max(a.guarded_span().low, b.guarded_span().low) + 1
+  prove if a.guarded_span().overlaps(b.guarded_span()) {
+    is_inside(start, a) and is_inside(start, b)
+  }
+}
