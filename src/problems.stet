@@ -1,0 +1,117 @@
+// Decides what's wrong with the fields that a walk found.
+
+import ./findings { Findings }
+import ./grid
+import ./slots { Field, Slot, share_spectrum, spans_overlap_when_slots_do }
+import ./sweep
+
+pub type Problem =
+  // The centre misses the 6.25 GHz grid that's anchored at 193.1 THz.
+  | off_grid(centre: Field)
+  // The width isn't a whole multiple of 12.5 GHz.
+  | bad_width(width: Field)
+  // The slots' guarded intervals share more than a boundary point. `first` comes first in the plan.
+  | overlap(first: Slot, second: Slot)
+  // No width applies to the centre, so it can't be checked for overlaps.
+  | no_width(centre: Field)
+  // A width or a guard is below zero, which shrinks its slots and could hide an overlap.
+  | negative(field: Field)
+
+pub fn problems_in(found: Findings) -> List<Problem> {
+  claim reports_off_grid_centres(result, found)
+  claim reports_bad_widths(result, found)
+  claim reports_unusable_fields(result, found)
+  claim reports_only_overlaps(result, found.slots())
+  claim reports_every_overlap(result, found.slots())
+  claim reports_no_overlap_twice(result, found.slots())
+
+  field_problems(found) + overlaps_among(found.slots())
+}
+
+fn field_problems(found: Findings) -> List<Problem> {
+  claim every problem in result { problem is not :overlap(_, _) }
+  claim reports_off_grid_centres(result, found)
+  claim reports_bad_widths(result, found)
+  claim reports_unusable_fields(result, found)
+
+  off_grid = found.channels.filter(channel => not grid.is_on_grid(channel.centre.mhz))
+  bad_widths = found.widths.filter(width => not grid.is_whole_width(width.mhz))
+  unsized = found.channels.filter(channel => channel.width is none)
+  negative = (found.widths + found.guards).filter(field => field.mhz < 0)
+
+  off_grid.map(channel => Problem.off_grid(channel.centre))
+    + bad_widths.map(width => Problem.bad_width(width))
+    + unsized.map(channel => Problem.no_width(channel.centre))
+    + negative.map(field => Problem.negative(field))
+}
+
+fn overlaps_among(slots: [Slot]) -> List<Problem> {
+  claim every problem in result { problem is :overlap(_, _) }
+  claim reports_only_overlaps(result, slots)
+  claim reports_every_overlap(result, slots)
+  claim reports_no_overlap_twice(result, slots)
+
+  spans = slots.map(slot => slot.guarded_span())
+  prove every i in 0..slots.size {
+    every j in 0..slots.size {
+      spans[i].overlaps(spans[j]) == share_spectrum(slots[i], slots[j])
+    }
+  } by {
+    spans_overlap_when_slots_do(slots[i], slots[j])
+  }
+
+  sweep.overlapping_pairs(spans).map(pair => Problem.overlap(slots[pair.first], slots[pair.second]))
+}
+
+// The rules, in the spec's own numbers. They share no arithmetic with the code above.
+
+spec fn reports_off_grid_centres(problems: [Problem], found: Findings) -> Bool {
+  every centre: Field {
+    problems.has(:off_grid(centre))
+      == (found.channels.any(channel => channel.centre == centre)
+        and (centre.mhz - 193_100_000) % 6_250 != 0)
+  }
+}
+
+spec fn reports_bad_widths(problems: [Problem], found: Findings) -> Bool {
+  every width: Field {
+    problems.has(:bad_width(width)) == (found.widths.has(width) and width.mhz % 12_500 != 0)
+  }
+}
+
+spec fn reports_unusable_fields(problems: [Problem], found: Findings) -> Bool {
+  every field: Field {
+    is_unsized = found.channels.any(channel => channel.centre == field and channel.width is none)
+    is_negative = field.mhz < 0 and (found.widths.has(field) or found.guards.has(field))
+    problems.has(:no_width(field)) == is_unsized and problems.has(:negative(field)) == is_negative
+  }
+}
+
+spec fn reports_only_overlaps(problems: [Problem], slots: [Slot]) -> Bool {
+  every problem in problems {
+    if problem is :overlap(a, b) {
+      share_spectrum(a, b) and any j in 0..slots.size { slots[j] == b and slots[..j].has(a) }
+    }
+  }
+}
+
+spec fn reports_every_overlap(problems: [Problem], slots: [Slot]) -> Bool {
+  every j in 0..slots.size {
+    every i in 0..j {
+      if share_spectrum(slots[i], slots[j]) { problems.has(:overlap(slots[i], slots[j])) }
+    }
+  }
+}
+
+// Two slots can only be told apart by their paths and values. A walk gives each its own path.
+spec fn reports_no_overlap_twice(problems: [Problem], slots: [Slot]) -> Bool {
+  if slots.all_distinct(slot => slot) {
+    every j in 0..problems.size {
+      if problems[j] is :overlap(a, b) {
+        every i in 0..j {
+          problems[i] != :overlap(a, b) and problems[i] != :overlap(b, a)
+        }
+      }
+    }
+  }
+}
