@@ -40,4 +40,16 @@ pub fn Findings.add_guard(edit self, guard: Field, start: Size) {
   }
 }
 
-pub fn Findings.slots(self) -> List<Slot> { @channels.filter_map(channel => channel.slot()) }
+// Returns the channels that have a width, in order.
+pub fn Findings.slots(self) -> List<Slot> {
+  claim every slot: Slot {
+    result.has(slot)
+      == @channels.has(Channel { centre: slot.centre, width: slot.width, guard: slot.guard })
+  }
+
+  claim if @channels.all(channel => channel.width is not none) {
+    result.size == @channels.size and every i in 0..result.size { @channels[i].slot() == result[i] }
+  }
+
+  @channels.filter_map(channel => channel.slot())
+}

@@ -1,0 +1,42 @@
+// The harm that a clean report has to rule out, stated without the rules that lead to it.
+
+import ./src/findings { Channel, Findings }
+import ./src/problems { problems_in }
+import ./src/slots { Slot, share_spectrum, spans_overlap_when_slots_do }
+
+// If there are no problems, every channel has a width, and no two signals are on the same spectrum.
+pub proof fn a_clean_plan_has_no_clash(found: Findings) {
+  require problems_in(found).is_empty()
+  claim every channel in found.channels { channel.width is not none }
+  claim every j in 0..found.channels.size {
+    every i in 0..j { are_apart(found.channels[i], found.channels[j]) }
+  }
+
+  spec slots = found.slots()
+  prove every channel in found.channels { not problems_in(found).has(:no_width(channel.centre)) }
+  prove every field in found.widths + found.guards { not problems_in(found).has(:negative(field)) }
+  prove every slot in slots { is_not_negative(slot) }
+  prove every j in 0..slots.size {
+    every i in 0..j { are_apart(found.channels[i], found.channels[j]) }
+  } by {
+    unshared_slots_are_apart(found.channels[i], found.channels[j], slots[i], slots[j])
+  }
+}
+
+spec fn are_apart(a: Channel, b: Channel) -> Bool {
+  a_width = a.width?.mhz else 0
+  b_width = b.width?.mhz else 0
+  a_width == 0 or b_width == 0 or 2 * (a.centre.mhz - b.centre.mhz).abs() >= a_width + b_width
+}
+
+spec fn is_not_negative(slot: Slot) -> Bool {
+  slot.width.mhz >= 0 and (slot.guard?.mhz else 0) >= 0
+}
+
+proof fn unshared_slots_are_apart(a: Channel, b: Channel, a_slot: Slot, b_slot: Slot) {
+  require a.slot() == a_slot, b.slot() == b_slot
+  require is_not_negative(a_slot), is_not_negative(b_slot), not share_spectrum(a_slot, b_slot)
+  claim are_apart(a, b)
+
+  spans_overlap_when_slots_do(a_slot, b_slot)
+}
