@@ -1,6 +1,25 @@
 // Checks flexible-grid channel plans that are kept in records of your own design.
+//
+// Mark the fields that hold centres, widths and guards, in whole megahertz, and call `check`:
+//
+//     data Channel { frequency: Int, slot: Int }
+//     Channel is flexgrid.Plan { frequency as :centre, slot as :width }
 
 pub module
 
 must be proved
 must only panic explicitly
+
+import ./src/problems
+import ./src/slots
+import ./src/walk
+
+pub trait Plan = walk.Plan
+pub type Mark = walk.Mark
+pub type Problem = problems.Problem
+pub type Field = slots.Field
+pub type Slot = slots.Slot
+
+// Returns everything that's wrong with a plan, or an empty list. All of its slots are compared with
+// each other, so give it one fibre's channels at a time.
+pub fn check<T: Plan>(plan: T) -> List<Problem> { problems.problems_in(walk.findings_of(plan)) }

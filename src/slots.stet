@@ -9,7 +9,7 @@ pub data Slot { centre: Field, width: Field, guard: Field? }
 // A stretch of spectrum. It's measured in half megahertz, so that an odd width isn't rounded.
 pub data Span { low: i128, high: i128 }
 
-pub fn Slot.guarded_span(self) -> Span {
+internal fn Slot.guarded_span(self) -> Span {
   reach = i128(@width.mhz) + 2 * i128(@guard?.mhz else 0)
   Span { low: 2 * i128(@centre.mhz) - reach, high: 2 * i128(@centre.mhz) + reach }
 }

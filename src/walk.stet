@@ -1,0 +1,88 @@
+// Goes through a plan of any type, and collects its marked fields with their paths.
+
+import type_parts { Optional }
+import ./findings { Findings }
+import ./slots { Field }
+
+// What a field of a plan holds, in whole megahertz.
+pub type Mark = centre | width | guard
+
+// A plan, or any part of one. A record marks its fields in a line such as
+// `Channel is Plan { frequency as :centre, slot as :width }`.
+pub trait Plan reads {
+  note Mark
+
+  // Adds the value's centres to `found`, and returns any width or guard for the record around it to
+  // apply. `mark` is that of the field that the value is in.
+  internal walk(self, _mark: Mark?, _path: Str, edit _found: Findings) -> Sizing uses nothing {
+    Sizing {}
+  }
+}
+
+// A width and a guard that haven't been given to any centres yet.
+type Sizing { width: Field? = none, guard: Field? = none }
+
+fn Sizing.add(edit self, take other: Sizing) {
+  if other.width is some(width) { @width = width }
+  if other.guard is some(guard) { @guard = guard }
+}
+
+// Applies these to the centres that were found from position `start` on.
+fn Sizing.apply(self, start: Size, edit found: Findings) {
+  if @width is some(width) { found.add_width(width, start) }
+  if @guard is some(guard) { found.add_guard(guard, start) }
+}
+
+pub fn findings_of<T: Plan>(plan: T) -> Findings {
+  var found = Findings.new()
+  _ = plan.walk(none, "", edit found)
+  found
+}
+
+every record of Plan is Plan {
+  fn walk(self, _mark: Mark?, path: Str, edit found: Findings) -> Sizing {
+    start = found.channels.size
+    var sizing = Sizing {}
+    for part in Self {
+      sizing.add(self[part].walk(part.note, part_path(path, part.name, part.index), edit found))
+    }
+
+    sizing.apply(start, edit found)
+    Sizing {}
+  }
+}
+
+// A tuple's parts have no names, so they go by position.
+fn part_path(path: Str, name: Str, index: Int) -> Text {
+  dot = if path.is_empty() { "" } else { "." }
+  if name.is_empty() { "{path}{dot}{index}" } else { "{path}{dot}{name}" }
+}
+
+Optional<T: Plan> is Plan {
+  fn walk(self, mark: Mark?, path: Str, edit found: Findings) -> Sizing {
+    if self is some(value) { value.walk(mark, path, edit found) } else { Sizing {} }
+  }
+}
+
+List<T: Plan> is Plan {
+  fn walk(self, mark: Mark?, path: Str, edit found: Findings) -> Sizing {
+    for at, item in self { _ = item.walk(mark, "{path}[{at}]", edit found) }
+    Sizing {}
+  }
+}
+
+Int is Plan {
+  fn walk(self, mark: Mark?, path: Str, edit found: Findings) -> Sizing {
+    field = Field { path, mhz: self }
+    match mark {
+      some(:centre) => found.add_centre(field)
+      some(:width) => return Sizing { width: field }
+      some(:guard) => return Sizing { guard: field }
+      none => {}
+    }
+
+    Sizing {}
+  }
+}
+
+Text is Plan {}
