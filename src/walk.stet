@@ -1,6 +1,8 @@
 // Goes through a plan of any type, and collects its marked fields with their paths.
 
-import type_parts { Optional }
+part leaves
+
+import type_parts { Array, Optional, Slice }
 import ./findings { Findings }
 import ./slots { Field }
 
@@ -11,6 +13,8 @@ pub type Mark = centre | width | guard
 // `Channel is Plan { frequency as :centre, slot as :width }`.
 pub trait Plan reads {
   note Mark
+
+  else "If it holds no centres, widths or guards, `skip` its field in the record's line for Plan."
 
   // Adds the value's centres to `found`, and returns any width or guard for the record around it to
   // apply. `mark` is that of the field that the value is in.
@@ -52,7 +56,39 @@ every record of Plan is Plan {
   }
 }
 
-// A tuple's parts have no names, so they go by position.
+every variant of Plan is Plan {
+  fn walk(self, _mark: Mark?, path: Str, edit found: Findings) -> Sizing {
+    var sizing = Sizing {}
+    match self {
+      for case(values) => {
+        case_path = part_path(path, case.name, case.index)
+        for part in case {
+          is_only_value = case.size == 1 and part.name.is_empty()
+          value_path = if is_only_value {
+            case_path
+          } else {
+            part_path(case_path, part.name, part.index)
+          }
+
+          sizing.add(values[part].walk(case.note, value_path, edit found))
+        }
+      }
+    }
+
+    sizing
+  }
+}
+
+// A refined or distinct type, a Box or a Frozen adds nothing to the path.
+every wrapper of Plan is Plan {
+  fn walk(self, mark: Mark?, path: Str, edit found: Findings) -> Sizing {
+    var sizing = Sizing {}
+    for part in Self { sizing.add(self[part].walk(mark, path, edit found)) }
+    sizing
+  }
+}
+
+// The parts of a tuple, and some of a case's, have no names. Those go by position.
 fn part_path(path: Str, name: Str, index: Int) -> Text {
   dot = if path.is_empty() { "" } else { "." }
   if name.is_empty() { "{path}{dot}{index}" } else { "{path}{dot}{name}" }
@@ -66,23 +102,44 @@ Optional<T: Plan> is Plan {
 
 List<T: Plan> is Plan {
   fn walk(self, mark: Mark?, path: Str, edit found: Findings) -> Sizing {
+    walk_items(self, mark, path, edit found)
+  }
+}
+
+Slice<T: Plan> is Plan {
+  fn walk(self, mark: Mark?, path: Str, edit found: Findings) -> Sizing {
+    walk_items(self, mark, path, edit found)
+  }
+}
+
+Array<T: Plan, n> is Plan {
+  fn walk(self, mark: Mark?, path: Str, edit found: Findings) -> Sizing {
+    walk_items(self, mark, path, edit found)
+  }
+}
+
+Deque<T: Plan> is Plan {
+  fn walk(self, mark: Mark?, path: Str, edit found: Findings) -> Sizing {
     for at, item in self { _ = item.walk(mark, "{path}[{at}]", edit found) }
     Sizing {}
   }
 }
 
-Int is Plan {
+Set<T: Plan + Copy> is Plan {
   fn walk(self, mark: Mark?, path: Str, edit found: Findings) -> Sizing {
-    field = Field { path, mhz: self }
-    match mark {
-      some(:centre) => found.add_centre(field)
-      some(:width) => return Sizing { width: field }
-      some(:guard) => return Sizing { guard: field }
-      none => {}
-    }
+    walk_items(@keys(), mark, path, edit found)
+  }
+}
 
+Map<K: Shown + Copy, V: Plan> is Plan {
+  fn walk(self, mark: Mark?, path: Str, edit found: Findings) -> Sizing {
+    // Printing the key in a list gives the brackets, and quotes and escapes a text.
+    for key, value in self { _ = value.walk(mark, "{path}{[key]}", edit found) }
     Sizing {}
   }
 }
 
-Text is Plan {}
+fn walk_items<T: Plan>(items: [T], mark: Mark?, path: Str, edit found: Findings) -> Sizing {
+  for at, item in items { _ = item.walk(mark, "{path}[{at}]", edit found) }
+  Sizing {}
+}
