@@ -1,6 +1,6 @@
 // Goes through a plan of any type, and collects its marked fields with their paths.
 
-part leaves
+part leaves, survey
 
 import type_parts { Array, Optional, Slice }
 import ./findings { Findings }
@@ -21,6 +21,10 @@ pub trait Plan reads {
   internal walk(self, _mark: Mark?, _path: Str, edit _found: Findings) -> Sizing uses nothing {
     Sizing {}
   }
+
+  // Says what values of the type can hold. `seen` has the names of the types that the survey has
+  // already counted, so that it ends on a type that contains itself.
+  internal survey(edit _seen: Set<Text>) -> Contents uses nothing { Contents {} }
 }
 
 // A width and a guard that haven't been given to any centres yet.
@@ -31,10 +35,14 @@ fn Sizing.add(edit self, take other: Sizing) {
   if other.guard is some(guard) { @guard = guard }
 }
 
-// Applies these to the centres that were found from position `start` on.
-fn Sizing.apply(self, start: Size, edit found: Findings) {
-  if @width is some(width) { found.add_width(width, start) }
-  if @guard is some(guard) { found.add_guard(guard, start) }
+// Applies these to the centres inside an Owner, which were found from position `start` on. A type
+// that can't hold centres, such as a band's settings, returns them for its own owner to apply. That
+// goes by the type and not the value, so that an empty band's guard doesn't spread to other bands.
+fn settle<Owner: Plan>(take sizing: Sizing, start: Size, edit found: Findings) -> Sizing {
+  if not holds_centres<Owner> { return sizing }
+  if sizing.width is some(width) { found.add_width(width, start) }
+  if sizing.guard is some(guard) { found.add_guard(guard, start) }
+  Sizing {}
 }
 
 pub fn findings_of<T: Plan>(plan: T) -> Findings {
@@ -51,13 +59,21 @@ every record of Plan is Plan {
       sizing.add(self[part].walk(part.note, part_path(path, part.name, part.index), edit found))
     }
 
-    sizing.apply(start, edit found)
-    Sizing {}
+    settle<Self>(sizing, start, edit found)
+  }
+
+  fn survey(edit seen: Set<Text>) -> Contents {
+    var contents = Contents {}
+    if seen.has(Self.facts.full_name) { return contents }
+    seen.add(Self.facts.full_name)
+    for part<F> in Self { contents.add_part(F.survey(edit seen), part.note) }
+    contents
   }
 }
 
 every variant of Plan is Plan {
   fn walk(self, _mark: Mark?, path: Str, edit found: Findings) -> Sizing {
+    start = found.channels.size
     var sizing = Sizing {}
     match self {
       for case(values) => {
@@ -75,7 +91,18 @@ every variant of Plan is Plan {
       }
     }
 
-    sizing
+    settle<Self>(sizing, start, edit found)
+  }
+
+  fn survey(edit seen: Set<Text>) -> Contents {
+    var contents = Contents {}
+    if seen.has(Self.facts.full_name) { return contents }
+    seen.add(Self.facts.full_name)
+    for case in Self {
+      for part<F> in case { contents.add_part(F.survey(edit seen), case.note) }
+    }
+
+    contents
   }
 }
 
@@ -85,6 +112,12 @@ every wrapper of Plan is Plan {
     var sizing = Sizing {}
     for part in Self { sizing.add(self[part].walk(mark, path, edit found)) }
     sizing
+  }
+
+  fn survey(edit seen: Set<Text>) -> Contents {
+    var contents = Contents {}
+    for part<F> in Self { contents = F.survey(edit seen) }
+    contents
   }
 }
 
@@ -98,24 +131,32 @@ Optional<T: Plan> is Plan {
   fn walk(self, mark: Mark?, path: Str, edit found: Findings) -> Sizing {
     if self is some(value) { value.walk(mark, path, edit found) } else { Sizing {} }
   }
+
+  fn survey(edit seen: Set<Text>) -> Contents { T.survey(edit seen) }
 }
 
 List<T: Plan> is Plan {
   fn walk(self, mark: Mark?, path: Str, edit found: Findings) -> Sizing {
     walk_items(self, mark, path, edit found)
   }
+
+  fn survey(edit seen: Set<Text>) -> Contents { T.survey(edit seen) }
 }
 
 Slice<T: Plan> is Plan {
   fn walk(self, mark: Mark?, path: Str, edit found: Findings) -> Sizing {
     walk_items(self, mark, path, edit found)
   }
+
+  fn survey(edit seen: Set<Text>) -> Contents { T.survey(edit seen) }
 }
 
 Array<T: Plan, n> is Plan {
   fn walk(self, mark: Mark?, path: Str, edit found: Findings) -> Sizing {
     walk_items(self, mark, path, edit found)
   }
+
+  fn survey(edit seen: Set<Text>) -> Contents { T.survey(edit seen) }
 }
 
 Deque<T: Plan> is Plan {
@@ -123,12 +164,16 @@ Deque<T: Plan> is Plan {
     for at, item in self { _ = item.walk(mark, "{path}[{at}]", edit found) }
     Sizing {}
   }
+
+  fn survey(edit seen: Set<Text>) -> Contents { T.survey(edit seen) }
 }
 
 Set<T: Plan + Copy> is Plan {
   fn walk(self, mark: Mark?, path: Str, edit found: Findings) -> Sizing {
     walk_items(@keys(), mark, path, edit found)
   }
+
+  fn survey(edit seen: Set<Text>) -> Contents { T.survey(edit seen) }
 }
 
 Map<K: Shown + Copy, V: Plan> is Plan {
@@ -137,6 +182,8 @@ Map<K: Shown + Copy, V: Plan> is Plan {
     for key, value in self { _ = value.walk(mark, "{path}{[key]}", edit found) }
     Sizing {}
   }
+
+  fn survey(edit seen: Set<Text>) -> Contents { V.survey(edit seen) }
 }
 
 fn walk_items<T: Plan>(items: [T], mark: Mark?, path: Str, edit found: Findings) -> Sizing {

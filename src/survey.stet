@@ -1,0 +1,20 @@
+// What a plan's type can hold, whatever its value. It's worked out when the program is built.
+
+part of walk
+
+type Contents {
+  // The marks on the fields inside it, at any depth.
+  marks: Set<Mark> = Set(),
+}
+
+fn Contents.add_part(edit self, part: Contents, mark: Mark?) {
+  @marks.add_all(part.marks)
+  if mark is some(own) { @marks.add(own) }
+}
+
+fn contents_of<T: Plan>() -> Contents {
+  var seen = Set<Text>()
+  T.survey(edit seen)
+}
+
+const holds_centres<T: Plan>: Bool = contents_of<T>().marks.has(:centre)
