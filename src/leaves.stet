@@ -20,33 +20,44 @@ Int is Plan {
   fn walk(self, mark: Mark?, path: Str, edit found: Findings) -> Sizing {
     walk_number(self, mark, path, edit found)
   }
+
+  fn survey(edit _seen: Set<Text>) -> Contents { Contents { is_integer: true } }
 }
 
 i32 is Plan {
   fn walk(self, mark: Mark?, path: Str, edit found: Findings) -> Sizing {
     walk_number(self, mark, path, edit found)
   }
+
+  fn survey(edit _seen: Set<Text>) -> Contents { Contents { is_integer: true } }
 }
 
 u32 is Plan {
   fn walk(self, mark: Mark?, path: Str, edit found: Findings) -> Sizing {
     walk_number(self, mark, path, edit found)
   }
+
+  fn survey(edit _seen: Set<Text>) -> Contents { Contents { is_integer: true } }
 }
 
 i16 is Plan {
   fn walk(self, mark: Mark?, path: Str, edit found: Findings) -> Sizing {
     walk_number(self, mark, path, edit found)
   }
+
+  fn survey(edit _seen: Set<Text>) -> Contents { Contents { is_integer: true } }
 }
 
 u16 is Plan {
   fn walk(self, mark: Mark?, path: Str, edit found: Findings) -> Sizing {
     walk_number(self, mark, path, edit found)
   }
+
+  fn survey(edit _seen: Set<Text>) -> Contents { Contents { is_integer: true } }
 }
 
-// These are never frequencies.
+// These can't be marked. That includes the integers that are too narrow for one step of the grid,
+// and those that may not fit in an Int.
 i8 is Plan {}
 u8 is Plan {}
 u64 is Plan {}

@@ -5,7 +5,13 @@ part of walk
 type Contents {
   // The marks on the fields inside it, at any depth.
   marks: Set<Mark> = Set(),
+  // It's an integer that can be marked, perhaps inside optionals, wrappers or collections.
+  is_integer: Bool = false,
+  // It's a collection, perhaps inside optionals or wrappers.
+  is_collection: Bool = false,
 }
+
+fn Contents.collected(take self) -> Contents { Contents { ..self, is_collection: true } }
 
 fn Contents.add_part(edit self, part: Contents, mark: Mark?) {
   @marks.add_all(part.marks)

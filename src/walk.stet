@@ -1,8 +1,8 @@
 // Goes through a plan of any type, and collects its marked fields with their paths.
 
-part leaves, survey
+part leaves, survey, vet
 
-import type_parts { Array, Optional, Slice }
+import type_parts { Array, Optional, Place, Refused, Slice }
 import ./findings { Findings }
 import ./slots { Field }
 
@@ -30,6 +30,7 @@ pub trait Plan reads {
 // A width and a guard that haven't been given to any centres yet.
 type Sizing { width: Field? = none, guard: Field? = none }
 
+// A type that could give two widths or two guards at once is refused, so nothing is overwritten.
 fn Sizing.add(edit self, take other: Sizing) {
   if other.width is some(width) { @width = width }
   if other.guard is some(guard) { @guard = guard }
@@ -46,6 +47,7 @@ fn settle<Owner: Plan>(take sizing: Sizing, start: Size, edit found: Findings) -
 }
 
 pub fn findings_of<T: Plan>(plan: T) -> Findings {
+  _ = vetted_plan<T>
   var found = Findings.new()
   _ = plan.walk(none, "", edit found)
   found
@@ -53,6 +55,7 @@ pub fn findings_of<T: Plan>(plan: T) -> Findings {
 
 every record of Plan is Plan {
   fn walk(self, _mark: Mark?, path: Str, edit found: Findings) -> Sizing {
+    _ = vetted_record<Self>
     start = found.channels.size
     var sizing = Sizing {}
     for part in Self {
@@ -73,6 +76,7 @@ every record of Plan is Plan {
 
 every variant of Plan is Plan {
   fn walk(self, _mark: Mark?, path: Str, edit found: Findings) -> Sizing {
+    _ = vetted_variant<Self>
     start = found.channels.size
     var sizing = Sizing {}
     match self {
@@ -140,7 +144,7 @@ List<T: Plan> is Plan {
     walk_items(self, mark, path, edit found)
   }
 
-  fn survey(edit seen: Set<Text>) -> Contents { T.survey(edit seen) }
+  fn survey(edit seen: Set<Text>) -> Contents { T.survey(edit seen).collected() }
 }
 
 Slice<T: Plan> is Plan {
@@ -148,7 +152,7 @@ Slice<T: Plan> is Plan {
     walk_items(self, mark, path, edit found)
   }
 
-  fn survey(edit seen: Set<Text>) -> Contents { T.survey(edit seen) }
+  fn survey(edit seen: Set<Text>) -> Contents { T.survey(edit seen).collected() }
 }
 
 Array<T: Plan, n> is Plan {
@@ -156,7 +160,7 @@ Array<T: Plan, n> is Plan {
     walk_items(self, mark, path, edit found)
   }
 
-  fn survey(edit seen: Set<Text>) -> Contents { T.survey(edit seen) }
+  fn survey(edit seen: Set<Text>) -> Contents { T.survey(edit seen).collected() }
 }
 
 Deque<T: Plan> is Plan {
@@ -165,7 +169,7 @@ Deque<T: Plan> is Plan {
     Sizing {}
   }
 
-  fn survey(edit seen: Set<Text>) -> Contents { T.survey(edit seen) }
+  fn survey(edit seen: Set<Text>) -> Contents { T.survey(edit seen).collected() }
 }
 
 Set<T: Plan + Copy> is Plan {
@@ -173,17 +177,19 @@ Set<T: Plan + Copy> is Plan {
     walk_items(@keys(), mark, path, edit found)
   }
 
-  fn survey(edit seen: Set<Text>) -> Contents { T.survey(edit seen) }
+  fn survey(edit seen: Set<Text>) -> Contents { T.survey(edit seen).collected() }
 }
 
-Map<K: Shown + Copy, V: Plan> is Plan {
+Map<K: Plan + Shown + Copy, V: Plan> is Plan {
   fn walk(self, mark: Mark?, path: Str, edit found: Findings) -> Sizing {
+    _ = vetted_key<K>
+
     // Printing the key in a list gives the brackets, and quotes and escapes a text.
     for key, value in self { _ = value.walk(mark, "{path}{[key]}", edit found) }
     Sizing {}
   }
 
-  fn survey(edit seen: Set<Text>) -> Contents { V.survey(edit seen) }
+  fn survey(edit seen: Set<Text>) -> Contents { V.survey(edit seen).collected() }
 }
 
 fn walk_items<T: Plan>(items: [T], mark: Mark?, path: Str, edit found: Findings) -> Sizing {

@@ -1,0 +1,90 @@
+// Refuses a type if some mark in it would be ignored, or could be read in two ways.
+
+part of walk
+
+// A walk names these constants for each type that it meets, so a refusal stops the user's build.
+const vetted_plan<T: Plan>: () = vet_plan<T>()
+const vetted_record<R: record of Plan>: () = vet_record<R>()
+const vetted_variant<V: Plan + variant of Plan>: () = vet_variant<V>()
+const vetted_key<K: Plan>: () = vet_key<K>()
+
+// Otherwise a plan whose marks were forgotten would always be clean.
+fn vet_plan<T: Plan>() {
+  if not contents_of<T>().marks.has(:centre) {
+    fail Refused {
+      message: "The plan has no centres. Mark one, as in `Channel is Plan \{ frequency as :centre }`.",
+    }
+  }
+}
+
+fn vet_record<R: record of Plan>() {
+  var offered = Set<Mark>()
+  for part<F> in R {
+    vet_part<F>(part_path(R.facts.name, part.name, part.index), part.place, part.note, edit offered)
+  }
+}
+
+fn vet_variant<V: Plan + variant of Plan>() {
+  for case in V {
+    name = "{V.facts.name}.{case.name}"
+    if case.note is not none and case.size != 1 {
+      fail refusal(name, case.place, "is marked, so it has to hold exactly one value.")
+    }
+
+    var offered = Set<Mark>(), contents = Contents {}
+    for part<F> in case {
+      vet_part<F>(name, case.place, case.note, edit offered)
+      contents.add_part(contents_of<F>(), case.note)
+    }
+
+    if holds_centres<V> and not contents.marks.has(:centre) and not offered.is_empty() {
+      fail refusal(name, case.place, "has a width or a guard, but the centres are in other cases.")
+    }
+  }
+}
+
+fn vet_key<K: Plan>() {
+  if not contents_of<K>().marks.is_empty() {
+    fail Refused {
+      message: "A Map's keys aren't checked, so they can't have marked fields. Use a List.",
+    }
+  }
+}
+
+// `offered` says whether the earlier parts give their owner a width or a guard to apply.
+fn vet_part<F: Plan>(name: Str, place: Place, mark: Mark?, edit offered: Set<Mark>) {
+  var contents = contents_of<F>()
+  if mark is some(own) {
+    if not contents.is_integer {
+      fail refusal(
+        name,
+        place,
+        "is marked as a {own}, so it has to hold whole megahertz, in an Int, i32, u32, i16 or u16.",
+      )
+    }
+
+    contents.marks.add(own)
+  }
+
+  // A part that holds centres keeps its widths and guards for those.
+  if contents.marks.has(:centre) { return }
+  for offer in contents.marks {
+    if contents.is_collection {
+      fail refusal(
+        name,
+        place,
+        "is a collection of {offer}s with no centres, so it's unclear which applies.",
+      )
+    }
+
+    if offered.has(offer) {
+      fail refusal(name, place, "is a second {offer}, so it's unclear which applies.")
+    }
+
+    offered.add(offer)
+  }
+}
+
+fn refusal(name: Str, place: Place, reason: Str) -> Refused {
+  Refused { message: "`{name}` {reason}", at: place }
+}
