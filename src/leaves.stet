@@ -5,70 +5,64 @@
 
 part of walk
 
-fn walk_number(mhz: Int, mark: Mark?, path: Str, edit found: Findings) -> Sizing {
-  match mark {
-    some(:centre) => found.add_centre(Field { path, mhz })
-    some(:width) => return Sizing { width: Field { path, mhz } }
-    some(:guard) => return Sizing { guard: Field { path, mhz } }
-    none => {}
-  }
+// An integer that can be marked. The others are too narrow for one step of the grid, or may not fit
+// in an Int.
+trait Markable { mhz(self) -> Int uses nothing }
 
-  Sizing {}
+Int is Markable {
+  fn mhz(self) -> Int { self }
 }
 
-Int is Plan {
+i32 is Markable {
+  fn mhz(self) -> Int { self }
+}
+
+u32 is Markable {
+  fn mhz(self) -> Int { self }
+}
+
+i16 is Markable {
+  fn mhz(self) -> Int { self }
+}
+
+u16 is Markable {
+  fn mhz(self) -> Int { self }
+}
+
+every Markable is Plan {
   fn walk(self, mark: Mark?, path: Str, edit found: Findings) -> Sizing {
-    walk_number(self, mark, path, edit found)
+    match mark {
+      some(:centre) => found.add_centre(Field { path, mhz: @mhz() })
+      some(:width) => return Sizing { width: Field { path, mhz: @mhz() } }
+      some(:guard) => return Sizing { guard: Field { path, mhz: @mhz() } }
+      none => {}
+    }
+
+    Sizing {}
   }
 
   fn survey(edit _seen: Set<Text>) -> Contents { Contents { is_integer: true } }
 }
 
-i32 is Plan {
-  fn walk(self, mark: Mark?, path: Str, edit found: Findings) -> Sizing {
-    walk_number(self, mark, path, edit found)
-  }
+// A type that can't be marked, and has nothing inside it that can.
+trait Ignored {}
 
-  fn survey(edit _seen: Set<Text>) -> Contents { Contents { is_integer: true } }
+i8 is Ignored
+u8 is Ignored
+u64 is Ignored
+i128 is Ignored
+F32 is Ignored
+F64 is Ignored
+Bool is Ignored
+Char is Ignored
+Text is Ignored
+Str is Ignored
+Moment is Ignored
+Duration is Ignored
+every Decimal is Ignored {}
+every Index is Ignored {}
+
+every Ignored is Plan {
+  fn walk(self, _mark: Mark?, _path: Str, edit _found: Findings) -> Sizing { Sizing {} }
+  fn survey(edit _seen: Set<Text>) -> Contents { Contents {} }
 }
-
-u32 is Plan {
-  fn walk(self, mark: Mark?, path: Str, edit found: Findings) -> Sizing {
-    walk_number(self, mark, path, edit found)
-  }
-
-  fn survey(edit _seen: Set<Text>) -> Contents { Contents { is_integer: true } }
-}
-
-i16 is Plan {
-  fn walk(self, mark: Mark?, path: Str, edit found: Findings) -> Sizing {
-    walk_number(self, mark, path, edit found)
-  }
-
-  fn survey(edit _seen: Set<Text>) -> Contents { Contents { is_integer: true } }
-}
-
-u16 is Plan {
-  fn walk(self, mark: Mark?, path: Str, edit found: Findings) -> Sizing {
-    walk_number(self, mark, path, edit found)
-  }
-
-  fn survey(edit _seen: Set<Text>) -> Contents { Contents { is_integer: true } }
-}
-
-// These can't be marked. That includes the integers that are too narrow for one step of the grid,
-// and those that may not fit in an Int.
-i8 is Plan {}
-u8 is Plan {}
-u64 is Plan {}
-i128 is Plan {}
-F32 is Plan {}
-F64 is Plan {}
-Bool is Plan {}
-Char is Plan {}
-Text is Plan {}
-Str is Plan {}
-Moment is Plan {}
-Duration is Plan {}
-every Decimal is Plan {}
-every Index is Plan {}

@@ -2,7 +2,7 @@
 
 part leaves, survey, vet
 
-import type_parts { Array, Optional, Place, Refused, Slice }
+import type_parts { Array, Optional, Place, Read, Refused, Slice }
 import ./findings { Findings }
 import ./slots { Field }
 
@@ -11,20 +11,21 @@ pub type Mark = centre | width | guard
 
 // A plan, or any part of one. A record marks its fields in a line such as
 // `Channel is Plan { frequency as :centre, slot as :width }`.
+//
+// The members mustn't have defaults. Those would answer for a record that has a line but doesn't
+// lend its private fields, and its channels would go unchecked.
 pub trait Plan reads {
   note Mark
 
-  else "If it holds no centres, widths or guards, `skip` its field in the record's line for Plan."
+  else "Say `may read` in its line if it has private fields, or `skip` the field that holds it."
 
   // Adds the value's centres to `found`, and returns any width or guard for the record around it to
   // apply. `mark` is that of the field that the value is in.
-  internal walk(self, _mark: Mark?, _path: Str, edit _found: Findings) -> Sizing uses nothing {
-    Sizing {}
-  }
+  internal walk(self, mark: Mark?, path: Str, edit found: Findings) -> Sizing uses nothing
 
   // Says what values of the type can hold. `seen` has the names of the types that the survey has
   // already counted, so that it ends on a type that contains itself.
-  internal survey(edit _seen: Set<Text>) -> Contents uses nothing { Contents {} }
+  internal survey(edit seen: Set<Text>) -> Contents uses nothing
 }
 
 // A width and a guard that haven't been given to any centres yet.
@@ -134,6 +135,14 @@ fn part_path(path: Str, name: Str, index: Int) -> Text {
 Optional<T: Plan> is Plan {
   fn walk(self, mark: Mark?, path: Str, edit found: Findings) -> Sizing {
     if self is some(value) { value.walk(mark, path, edit found) } else { Sizing {} }
+  }
+
+  fn survey(edit seen: Set<Text>) -> Contents { T.survey(edit seen) }
+}
+
+Read<T: Plan> is Plan {
+  fn walk(self, mark: Mark?, path: Str, edit found: Findings) -> Sizing {
+    T.walk(self, mark, path, edit found)
   }
 
   fn survey(edit seen: Set<Text>) -> Contents { T.survey(edit seen) }

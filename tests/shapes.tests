@@ -131,3 +131,10 @@ test "a plan may contain its own type" {
   plan = Group { tone: tone(1), groups: [Group { tone: none, groups: [Group { tone: tone(2) }] }] }
   expect centres_in(plan) == ["tone.mhz=1", "groups[0].groups[0].tone.mhz=2"]
 }
+
+data View { tone: read Tone }
+
+test "a plan may borrow its parts" {
+  owned = tone(1)
+  expect centres_in(View { tone: owned }) == ["tone.mhz=1"]
+}

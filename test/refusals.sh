@@ -1,0 +1,55 @@
+#!/bin/sh
+# Adds the package to an empty project, and sees which plans build there. A type in another package
+# has to lend its private fields, which a test inside this one can't show.
+set -e
+
+package=$PWD
+project=$(mktemp -d)
+trap 'rm -rf "$project"' EXIT
+cd "$project"
+head -n 1 "$package/package.stet" >package.stet
+stet add "$package" optics/flexgrid >/dev/null
+mkdir src
+
+# Builds a program that declares $1, and checks a list of its type Shelf.
+build() {
+  cat >src/main.stet <<END
+import optics/flexgrid { Plan, check }
+
+data Tone { mhz: Int }
+Tone is Plan { mhz as :centre }
+
+$1
+
+fn main() { Console.print("{check(List<Shelf>()).size}") }
+END
+  stet build >log 2>&1
+}
+
+refused() {
+  if build "$2" || ! grep -qF "$1" log; then
+    echo "Expected \"$1\" for: $2"
+    cat log
+    exit 1
+  fi
+}
+
+build 'type Shelf { tone: Tone }
+Shelf is Plan { may read }' || { cat log; exit 1; }
+
+refused 'Say `may read`' 'type Card { tone: Tone }
+data Shelf { tone: Tone, card: Card }'
+
+refused 'may read' 'type Card { tone: Tone }
+Card is Plan
+data Shelf { tone: Tone, card: Card }'
+
+refused 'The plan has no centres' 'data Shelf { centre: Int }'
+
+refused '`Shelf.thz` is marked as a centre' 'data Shelf { thz: F64 }
+Shelf is Plan { thz as :centre }'
+
+refused '`Shelf.gap` has a width or a guard' 'type Shelf = channel(Tone) | gap(Int)
+Shelf is Plan { gap as :guard }'
+
+refused "A Map's keys aren't checked" 'data Shelf { tone: Tone, owners: Map<Tone, Text> }'
