@@ -17,6 +17,18 @@ pub type Problem =
   // A width or a guard is below zero, which shrinks its slots and could hide an overlap.
   | negative(field: Field)
 
+Problem is Shown {
+  fn text(self) -> Text {
+    match self {
+      :off_grid(centre) => "centre is off the 6.25 GHz grid: {centre}"
+      :bad_width(width) => "width isn't a multiple of 12.5 GHz: {width}"
+      :overlap(first, second) => "slots overlap: ({first}) and ({second})"
+      :no_width(centre) => "centre has no width: {centre}"
+      :negative(field) => "width or guard is negative: {field}"
+    }
+  }
+}
+
 pub fn problems_in(found: Findings) -> List<Problem> {
   claim reports_off_grid_centres(result, found)
   claim reports_bad_widths(result, found)

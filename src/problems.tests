@@ -45,3 +45,14 @@ test "a centre with no width is reported, and still checked against the grid" {
   found.add_centre(centre)
   expect problems_in(found) == [:off_grid(centre), :no_width(centre)]
 }
+
+test "each kind of problem prints with its paths and values" {
+  a = slot("a", 1, 2)
+  b = slot("b", 3, -4, 5)
+  expect "{Problem.off_grid(a.centre)}" == "centre is off the 6.25 GHz grid: a.centre = 1 MHz"
+  expect "{Problem.bad_width(a.width)}" == "width isn't a multiple of 12.5 GHz: a.width = 2 MHz"
+  expect "{Problem.no_width(a.centre)}" == "centre has no width: a.centre = 1 MHz"
+  expect "{Problem.negative(b.width)}" == "width or guard is negative: b.width = -4 MHz"
+  expect "{Problem.overlap(a, b)}"
+    == "slots overlap: (a.centre = 1 MHz, a.width = 2 MHz) and (b.centre = 3 MHz, b.width = -4 MHz, b.guard = 5 MHz)"
+}

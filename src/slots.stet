@@ -3,8 +3,18 @@
 // A marked field of a plan, such as `bands[0].channels[2].centre`, and the value that it holds.
 pub data Field { path: Text, mhz: Int }
 
+Field is Shown {
+  fn text(self) -> Text { "{@path} = {@mhz} MHz" }
+}
+
 // A centre, with the width and the guard that apply to it. The guard is added on each side.
 pub data Slot { centre: Field, width: Field, guard: Field? }
+
+Slot is Shown {
+  fn text(self) -> Text {
+    if @guard is some(guard) { "{@centre}, {@width}, {guard}" } else { "{@centre}, {@width}" }
+  }
+}
 
 // A stretch of spectrum. It's measured in half megahertz, so that an odd width isn't rounded.
 pub data Span { low: i128, high: i128 }
