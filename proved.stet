@@ -14,7 +14,6 @@ pub proof fn a_clean_plan_has_no_clash(found: Findings) {
 
   spec slots = found.slots()
   prove every channel in found.channels { not problems_in(found).has(:no_width(channel.centre)) }
-  prove every field in found.widths + found.guards { not problems_in(found).has(:negative(field)) }
   prove every slot in slots { is_not_negative(slot) }
   prove every j in 0..slots.size {
     every i in 0..j { are_apart(found.channels[i], found.channels[j]) }

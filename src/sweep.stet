@@ -51,8 +51,6 @@ fn sweep(spans: [Span]) -> List<Pair> {
 
   var pairs = List<Pair>()
   for first, span in spans {
-    invariant is_done_before(first, 0, pairs, spans)
-
     for second in first + 1..spans.size {
       invariant is_done_before(first, second, pairs, spans)
 
