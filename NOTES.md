@@ -11,7 +11,7 @@
 2. A width is reported as a bad multiple exactly when it isn't divisible by 12,500 MHz.
 3. Two slots are reported as overlapping exactly when their guarded intervals share more than a boundary point.
 4. Each overlapping pair is reported once.
-5. Every reported path names a field that exists in the checked value, and comes with that field's value.
+5. Every reported path names a field that exists in the checked value, and comes with that field's value. No two fields have the same path.
 6. A marked field is never passed over in silence. Unless the operator skips the field that it's in, it's checked, or the plan's type is refused when the program is built.
 7. A plan with no problems never has two channels on the same spectrum.
 
@@ -23,5 +23,6 @@
 - A guard needn't be a multiple of anything, and a centre needn't be in any optical band.
 - An optional that's none counts as absent, so a width or a guard further out applies. A guard of 0 doesn't.
 - A path starts inside the checked value. It has `.name` for a field or a variant's case, `.0` for an unnamed part of a tuple or of a case with several values, `[2]` for a position in a collection (a Set's too), and `["east"]` for a Map's key, as that key prints. Optionals and wrappers add nothing.
+- If two of a Map's keys print alike, or one prints as another followed by `]`, every key of that Map gets its position too, counted from 0, as in `[#2: shelf 1]`.
 - A Map's keys have to be printable, and can't have marked fields. A mark on a Map is for its values.
 - A marked case has to hold exactly one value. In a variant that holds centres, a case with none can't have a width or a guard.

@@ -4,6 +4,7 @@ part leaves, survey, vet
 
 import type_parts { Array, Optional, Place, Read, Refused, Slice }
 import ./findings { Findings }
+import ./paths { item_path, labels_for, part_path, printed }
 import ./slots { Field }
 
 // What a field of a plan holds, in whole megahertz.
@@ -126,12 +127,6 @@ every wrapper of Plan is Plan {
   }
 }
 
-// The parts of a tuple, and some of a case's, have no names. Those go by position.
-fn part_path(path: Str, name: Str, index: Int) -> Text {
-  dot = if path.is_empty() { "" } else { "." }
-  if name.is_empty() { "{path}{dot}{index}" } else { "{path}{dot}{name}" }
-}
-
 Optional<T: Plan> is Plan {
   fn walk(self, mark: Mark?, path: Str, edit found: Findings) -> Sizing {
     if self is some(value) { value.walk(mark, path, edit found) } else { Sizing {} }
@@ -192,9 +187,10 @@ Set<T: Plan + Copy> is Plan {
 Map<K: Plan + Shown + Copy, V: Plan> is Plan {
   fn walk(self, mark: Mark?, path: Str, edit found: Findings) -> Sizing {
     _ = vetted_key<K>
+    for at, label in labels_for(@map((key, _) => printed(key))) {
+      _ = @value_at(at).walk(mark, item_path(path, label), edit found)
+    }
 
-    // Printing the key in a list gives the brackets, and quotes and escapes a text.
-    for key, value in self { _ = value.walk(mark, "{path}{[key]}", edit found) }
     Sizing {}
   }
 
