@@ -53,3 +53,50 @@ pub fn Findings.slots(self) -> List<Slot> {
 
   @channels.filter_map(channel => channel.slot())
 }
+
+// The number of fields that were found at a path.
+pub spec fn Findings.count_at(self, path: Str) -> Int {
+  @channels.count(channel => channel.centre.path == path)
+    + @widths.count(width => width.path == path)
+    + @guards.count(guard => guard.path == path)
+}
+
+pub spec fn Findings.has_no_path_twice(self) -> Bool {
+  every path: Text { @count_at(path) <= 1 }
+}
+
+pub proof fn fields_with_their_own_paths_differ(found: Findings) {
+  require found.has_no_path_twice()
+  claim found.channels.all_distinct(channel => channel.centre)
+  claim (found.widths + found.guards).all_distinct(field => field)
+  claim found.slots().all_distinct(slot => slot)
+
+  spec channels = found.channels
+  prove every j in 0..channels.size {
+    every i in 0..j { channels[i].centre != channels[j].centre }
+  } by {
+    spec path = channels[j].centre.path
+    prove found.count_at(path) <= 1
+    if channels[i].centre == channels[j].centre {
+      two_are_counted(channels, i, j, channel => channel.centre.path == path)
+    }
+  }
+
+  spec sizes = found.widths + found.guards
+  prove every j in 0..sizes.size {
+    every i in 0..j { sizes[i] != sizes[j] }
+  } by {
+    spec path = sizes[j].path
+    prove found.count_at(path) <= 1
+    if sizes[i] == sizes[j] { two_are_counted(sizes, i, j, field => field.path == path) }
+  }
+}
+
+proof fn two_are_counted<T: Exact>(items: [T], first: Int, second: Int, matches: fn(T) -> Bool) {
+  require 0 <= first < second < items.size, matches(items[first]), matches(items[second])
+  claim items.count(matches) >= 2
+
+  count_join(items[..second], items[second..], matches)
+  count_range(items[..second], matches)
+  count_range(items[second..], matches)
+}

@@ -1,6 +1,6 @@
 // Decides what's wrong with the fields that a walk found.
 
-import ./findings { Findings }
+import ./findings { Findings, fields_with_their_own_paths_differ }
 import ./grid
 import ./slots { Field, Slot, share_spectrum, spans_overlap_when_slots_do }
 import ./sweep
@@ -36,6 +36,9 @@ pub fn problems_in(found: Findings) -> List<Problem> {
   claim reports_only_overlaps(result, found.slots())
   claim reports_every_overlap(result, found.slots())
   claim reports_no_overlap_twice(result, found.slots())
+  claim if found.has_no_path_twice() { result.all_distinct(problem => problem) } by {
+    fields_with_their_own_paths_differ(found)
+  }
 
   field_problems(found) + overlaps_among(found.slots())
 }
@@ -45,6 +48,9 @@ fn field_problems(found: Findings) -> List<Problem> {
   claim reports_off_grid_centres(result, found)
   claim reports_bad_widths(result, found)
   claim reports_unusable_fields(result, found)
+  claim if found.has_no_path_twice() { result.all_distinct(problem => problem) } by {
+    fields_with_their_own_paths_differ(found)
+  }
 
   off_grid = found.channels.filter(channel => not grid.is_on_grid(channel.centre.mhz))
   bad_widths = found.widths.filter(width => not grid.is_whole_width(width.mhz))
