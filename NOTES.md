@@ -17,6 +17,7 @@
 
 ## Other rules
 - Problems come in this order: off-grid centres, bad widths, centres with no width, negative fields, and then overlaps from the low end of the spectrum up. An overlap names first the slot that's earlier in the plan.
+- Within a kind, centres are in the plan's order. So are widths and guards, except that a record's own come after those of the records inside it, and negative widths come before negative guards. Overlaps go by the slot whose guarded interval starts lower, and then by the other. Slots that start together go by the plan's order.
 - A width or a guard that several slots share is reported once, and is checked even if no slot uses it.
 - A slot whose centre or width is reported still takes part in overlaps, with the values as written.
 - A width of 0 is a whole multiple. A guarded interval that's a single point, or that negative values turn inside out, overlaps nothing.

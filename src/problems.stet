@@ -36,6 +36,7 @@ pub fn problems_in(found: Findings) -> List<Problem> {
   claim reports_only_overlaps(result, found.slots())
   claim reports_every_overlap(result, found.slots())
   claim reports_no_overlap_twice(result, found.slots())
+  claim is_in_order(result)
   claim if found.has_no_path_twice() { result.all_distinct(problem => problem) } by {
     fields_with_their_own_paths_differ(found)
   }
@@ -48,6 +49,7 @@ fn field_problems(found: Findings) -> List<Problem> {
   claim reports_off_grid_centres(result, found)
   claim reports_bad_widths(result, found)
   claim reports_unusable_fields(result, found)
+  claim is_in_order(result)
   claim if found.has_no_path_twice() { result.all_distinct(problem => problem) } by {
     fields_with_their_own_paths_differ(found)
   }
@@ -68,6 +70,7 @@ fn overlaps_among(slots: [Slot]) -> List<Problem> {
   claim reports_only_overlaps(result, slots)
   claim reports_every_overlap(result, slots)
   claim reports_no_overlap_twice(result, slots)
+  claim is_in_order(result)
 
   spans = slots.map(slot => slot.guarded_span())
   prove every i in 0..slots.size {
@@ -132,4 +135,34 @@ spec fn reports_no_overlap_twice(problems: [Problem], slots: [Slot]) -> Bool {
       }
     }
   }
+}
+
+spec fn is_in_order(problems: [Problem]) -> Bool {
+  every j in 0..problems.size {
+    every i in 0..j { may_come_before(problems[i], problems[j]) }
+  }
+}
+
+// Problems go by their kind, and overlaps by where the lower of their guarded intervals starts.
+spec fn may_come_before(earlier: Problem, later: Problem) -> Bool {
+  if earlier is :overlap(a, b) and later is :overlap(c, d) {
+    min(low_edge(a), low_edge(b)) <= min(low_edge(c), low_edge(d))
+  } else {
+    rank_of(earlier) <= rank_of(later)
+  }
+}
+
+spec fn rank_of(problem: Problem) -> Int {
+  match problem {
+    :off_grid(_) => 1
+    :bad_width(_) => 2
+    :no_width(_) => 3
+    :negative(_) => 4
+    :overlap(_, _) => 5
+  }
+}
+
+// This is in half megahertz.
+spec fn low_edge(slot: Slot) -> Int {
+  2 * (slot.centre.mhz - (slot.guard?.mhz else 0)) - slot.width.mhz
 }

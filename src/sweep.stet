@@ -18,9 +18,18 @@ pub spec fn is_each_overlap_once(pairs: [Pair], spans: [Span]) -> Bool {
     and pairs.all_distinct(pair => pair)
 }
 
+spec fn Pair.low_edge(self, spans: [Span]) -> Int {
+  require @first < spans.size, @second < spans.size
+
+  min(spans[@first].low, spans[@second].low)
+}
+
 // Returns the pairs that overlap, from the low end of the spectrum up.
 pub fn overlapping_pairs(spans: [Span]) -> List<Pair> {
   claim is_each_overlap_once(result, spans)
+  claim every j in 0..result.size {
+    every i in 0..j { result[i].low_edge(spans) <= result[j].low_edge(spans) }
+  }
 
   order = order_by_low_edge(spans)
   sweep(order.map(at => spans[at])).map(ranks => pair_of(order[ranks.first], order[ranks.second]))
@@ -48,11 +57,13 @@ fn sweep(spans: [Span]) -> List<Pair> {
   }
 
   claim is_each_overlap_once(result, spans)
+  claim is_sorted_by_first(result)
 
   var pairs = List<Pair>()
   for first, span in spans {
     for second in first + 1..spans.size {
       invariant is_done_before(first, second, pairs, spans)
+      invariant is_sorted_by_first(pairs)
 
       if spans[second].low >= span.high { break }
       if span.overlaps(spans[second]) { pairs.push(Pair { first, second }) }
@@ -77,4 +88,10 @@ spec fn is_done_before(first: Int, second: Int, pairs: [Pair], spans: [Span]) ->
       }
     })
     and pairs.all_distinct(pair => pair)
+}
+
+spec fn is_sorted_by_first(pairs: [Pair]) -> Bool {
+  every j in 0..pairs.size {
+    every i in 0..j { pairs[i].first <= pairs[j].first }
+  }
 }
