@@ -5,7 +5,14 @@ import ./slots { Field, Slot }
 // A centre, with the nearest width and guard around it.
 pub data Channel { centre: Field, width: Field? = none, guard: Field? = none }
 
-pub fn Channel.slot(self) -> Slot? { Slot { centre: @centre, width: try @width, guard: @guard } }
+pub fn Channel.slot(self) -> Slot? {
+  claim (result is none) == (@width is none)
+  claim if result is some(slot) {
+    slot.centre == @centre and slot.width == @width and slot.guard == @guard
+  }
+
+  Slot { centre: @centre, width: try @width, guard: @guard }
+}
 
 // A width or a guard is listed once, however many channels it applies to.
 pub type Findings {
@@ -19,13 +26,29 @@ pub type Findings {
       and (if channel.guard is some(guard) { @guards.has(guard) })
   }
 
-pub fn Findings.new() -> Findings { Findings {} }
+pub fn Findings.new() -> Findings {
+  claim result.channels.is_empty() and result.widths.is_empty() and result.guards.is_empty()
 
-pub fn Findings.add_centre(edit self, take centre: Field) { @channels.push(Channel { centre }) }
+  Findings {}
+}
+
+pub fn Findings.add_centre(edit self, take centre: Field) {
+  claim @channels == old @channels + [Channel { centre: old centre, width: none, guard: none }]
+  claim @widths == old @widths and @guards == old @guards
+
+  @channels.push(Channel { centre })
+}
 
 // Gives a width to the channels from position `start` on, unless they have one already. A walk adds
 // a record's width as it leaves that record, so the nearest one wins.
 pub fn Findings.add_width(edit self, width: Field, start: Size) {
+  claim @widths == old @widths + [width] and @guards == old @guards
+  claim @channels.size == old @channels.size
+  claim every at, before in old @channels {
+    @channels[at]
+      == if at < start { before } else { Channel { ..before, width: before.width else width } }
+  }
+
   @widths.push(width)
   for at in start..@channels.size {
     if @channels[at].width is none { @channels[at].width = width }
@@ -34,6 +57,13 @@ pub fn Findings.add_width(edit self, width: Field, start: Size) {
 
 // Does for a guard what `add_width` does for a width.
 pub fn Findings.add_guard(edit self, guard: Field, start: Size) {
+  claim @guards == old @guards + [guard] and @widths == old @widths
+  claim @channels.size == old @channels.size
+  claim every at, before in old @channels {
+    @channels[at]
+      == if at < start { before } else { Channel { ..before, guard: before.guard else guard } }
+  }
+
   @guards.push(guard)
   for at in start..@channels.size {
     if @channels[at].guard is none { @channels[at].guard = guard }
@@ -46,6 +76,9 @@ pub fn Findings.slots(self) -> List<Slot> {
     result.has(slot)
       == @channels.has(Channel { centre: slot.centre, width: slot.width, guard: slot.guard })
   }
+
+  claim result.map(slot => slot.centre)
+    == @channels.filter(channel => channel.width is not none).map(channel => channel.centre)
 
   claim if @channels.all(channel => channel.width is not none) {
     result.size == @channels.size and every i in 0..result.size { @channels[i].slot() == result[i] }
