@@ -22,4 +22,8 @@ pub type Slot = slots.Slot
 
 // Returns everything that's wrong with a plan, or an empty list. All of its slots are compared with
 // each other, so give it one fibre's channels at a time.
-pub fn check<T: Plan>(plan: T) -> List<Problem> { problems.problems_in(walk.findings_of(plan)) }
+pub fn check<T: Plan>(plan: T) -> List<Problem> {
+  claim problems.is_report_on(result, walk.findings_of(plan))
+
+  problems.problems_in(walk.findings_of(plan))
+}

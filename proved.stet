@@ -1,19 +1,20 @@
 // The harm that a clean report has to rule out, stated without the rules that lead to it.
 
 import ./src/findings { Channel, Findings }
-import ./src/problems { problems_in }
+import ./src/problems { Problem, is_report_on }
 import ./src/slots { Slot, share_spectrum, spans_overlap_when_slots_do }
 
 // If there are no problems, every channel has a width, and no two signals are on the same spectrum.
-pub proof fn a_clean_plan_has_no_clash(found: Findings) {
-  require problems_in(found).is_empty()
+// `check` claims the first of the two requirements.
+pub proof fn a_clean_plan_has_no_clash(problems: [Problem], found: Findings) {
+  require is_report_on(problems, found), problems.is_empty()
   claim every channel in found.channels { channel.width is not none }
   claim every j in 0..found.channels.size {
     every i in 0..j { are_apart(found.channels[i], found.channels[j]) }
   }
 
   spec slots = found.slots()
-  prove every channel in found.channels { not problems_in(found).has(:no_width(channel.centre)) }
+  prove every channel in found.channels { not problems.has(:no_width(channel.centre)) }
   prove every slot in slots { is_not_negative(slot) }
   prove every j in 0..slots.size {
     every i in 0..j { are_apart(found.channels[i], found.channels[j]) }

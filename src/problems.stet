@@ -30,15 +30,8 @@ Problem is Shown {
 }
 
 pub fn problems_in(found: Findings) -> List<Problem> {
-  claim reports_off_grid_centres(result, found)
-  claim reports_bad_widths(result, found)
-  claim reports_unusable_fields(result, found)
-  claim reports_only_overlaps(result, found.slots())
-  claim reports_every_overlap(result, found.slots())
-  claim reports_no_overlap_twice(result, found.slots())
-  claim is_in_order(result)
-  claim if found.has_no_path_twice() { result.all_distinct(problem => problem) } by {
-    fields_with_their_own_paths_differ(found)
+  claim is_report_on(result, found) by {
+    if found.has_no_path_twice() { fields_with_their_own_paths_differ(found) }
   }
 
   field_problems(found) + overlaps_among(found.slots())
@@ -85,6 +78,17 @@ fn overlaps_among(slots: [Slot]) -> List<Problem> {
 }
 
 // The rules, in the spec's own numbers. They share no arithmetic with the code above.
+
+pub spec fn is_report_on(problems: [Problem], found: Findings) -> Bool {
+  reports_off_grid_centres(problems, found)
+    and reports_bad_widths(problems, found)
+    and reports_unusable_fields(problems, found)
+    and reports_only_overlaps(problems, found.slots())
+    and reports_every_overlap(problems, found.slots())
+    and reports_no_overlap_twice(problems, found.slots())
+    and is_in_order(problems)
+    and (if found.has_no_path_twice() { problems.all_distinct(problem => problem) })
+}
 
 spec fn reports_off_grid_centres(problems: [Problem], found: Findings) -> Bool {
   every centre: Field {
