@@ -3,7 +3,7 @@
 import ./findings { Findings, fields_with_their_own_paths_differ }
 import ./grid
 import ./slots { Field, Slot, share_spectrum, spans_overlap_when_slots_do }
-import ./sweep
+import ./sweep { Pair }
 
 pub type Problem =
   // The centre misses the 6.25 GHz grid that's anchored at 193.1 THz.
@@ -63,6 +63,7 @@ fn overlaps_among(slots: [Slot]) -> List<Problem> {
   claim reports_only_overlaps(result, slots)
   claim reports_every_overlap(result, slots)
   claim reports_no_overlap_twice(result, slots)
+  claim has_one_overlap_for_each_pair(result, slots)
   claim is_in_order(result)
 
   spans = slots.map(slot => slot.guarded_span())
@@ -74,7 +75,10 @@ fn overlaps_among(slots: [Slot]) -> List<Problem> {
     spans_overlap_when_slots_do(slots[i], slots[j])
   }
 
-  sweep.overlapping_pairs(spans).map(pair => Problem.overlap(slots[pair.first], slots[pair.second]))
+  pairs = sweep.overlapping_pairs(spans)
+  overlaps = pairs.map(pair => Problem.overlap(slots[pair.first], slots[pair.second]))
+  prove are_the_overlaps_at(pairs, overlaps, slots)
+  overlaps
 }
 
 // The rules, in the spec's own numbers. They share no arithmetic with the code above.
@@ -86,6 +90,10 @@ pub spec fn is_report_on(problems: [Problem], found: Findings) -> Bool {
     and reports_only_overlaps(problems, found.slots())
     and reports_every_overlap(problems, found.slots())
     and reports_no_overlap_twice(problems, found.slots())
+    and has_one_overlap_for_each_pair(
+      problems.filter(problem => problem is :overlap(_, _)),
+      found.slots(),
+    )
     and is_in_order(problems)
     and (if found.has_no_path_twice() { problems.all_distinct(problem => problem) })
 }
@@ -128,7 +136,26 @@ spec fn reports_every_overlap(problems: [Problem], slots: [Slot]) -> Bool {
   }
 }
 
-// Two slots can only be told apart by their paths and values. A walk gives each its own path.
+// This goes by the slots' positions, so it holds whatever their paths are.
+spec fn has_one_overlap_for_each_pair(overlaps: [Problem], slots: [Slot]) -> Bool {
+  any pairs: List<Pair> { are_the_overlaps_at(pairs, overlaps, slots) }
+}
+
+spec fn are_the_overlaps_at(pairs: [Pair], overlaps: [Problem], slots: [Slot]) -> Bool {
+  pairs.size == overlaps.size
+    and pairs.all_distinct(pair => pair)
+    and (every at, pair in pairs {
+      pair.first < pair.second < slots.size
+        and overlaps[at] == :overlap(slots[pair.first], slots[pair.second])
+    })
+    and (every second in 0..slots.size {
+      every first in 0..second {
+        pairs.has(Pair { first, second }) == share_spectrum(slots[first], slots[second])
+      }
+    })
+}
+
+// A reader can only tell two slots apart by their paths and values.
 spec fn reports_no_overlap_twice(problems: [Problem], slots: [Slot]) -> Bool {
   if slots.all_distinct(slot => slot) {
     every j in 0..problems.size {
