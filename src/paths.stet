@@ -1,13 +1,16 @@
 // How a path is written, one step at a time.
 
+part path_proofs
+
 // The parts of a tuple, and some of a case's, have no names. Those go by position.
 pub fn part_path(path: Str, name: Str, index: Int) -> Text {
   dot = if path.is_empty() { "" } else { "." }
   if name.is_empty() { "{path}{dot}{index}" } else { "{path}{dot}{name}" }
 }
 
-// An item of a collection goes by its position, and an entry of a Map by its label.
-pub fn item_path(path: Str, label: Str) -> Text { "{path}[{label}]" }
+pub fn item_path(path: Str, at: Size) -> Text { "{path}[{at}]" }
+
+pub fn entry_path(path: Str, label: Str) -> Text { "{path}[{label}]" }
 
 // Returns a label for each of a Map's keys, given how they print. A key may print in any way, so if
 // one could be taken for another, they all get their positions too.

@@ -4,7 +4,7 @@ part leaves, survey, vet
 
 import type_parts { Array, Optional, Place, Read, Refused, Slice }
 import ./findings { Findings }
-import ./paths { item_path, labels_for, part_path, printed }
+import ./paths { entry_path, item_path, labels_for, part_path, printed }
 import ./slots { Field }
 
 // What a field of a plan holds, in whole megahertz.
@@ -169,7 +169,7 @@ Array<T: Plan, n> is Plan {
 
 Deque<T: Plan> is Plan {
   fn walk(self, mark: Mark?, path: Str, edit found: Findings) -> Sizing {
-    for at, item in self { _ = item.walk(mark, "{path}[{at}]", edit found) }
+    for at, item in self { _ = item.walk(mark, item_path(path, at), edit found) }
     Sizing {}
   }
 
@@ -188,7 +188,7 @@ Map<K: Plan + Shown + Copy, V: Plan> is Plan {
   fn walk(self, mark: Mark?, path: Str, edit found: Findings) -> Sizing {
     _ = vetted_key<K>
     for at, label in labels_for(@map((key, _) => printed(key))) {
-      _ = @value_at(at).walk(mark, item_path(path, label), edit found)
+      _ = @value_at(at).walk(mark, entry_path(path, label), edit found)
     }
 
     Sizing {}
@@ -198,6 +198,6 @@ Map<K: Plan + Shown + Copy, V: Plan> is Plan {
 }
 
 fn walk_items<T: Plan>(items: [T], mark: Mark?, path: Str, edit found: Findings) -> Sizing {
-  for at, item in items { _ = item.walk(mark, "{path}[{at}]", edit found) }
+  for at, item in items { _ = item.walk(mark, item_path(path, at), edit found) }
   Sizing {}
 }
