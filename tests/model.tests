@@ -1,16 +1,17 @@
 // Compares whole checks of generated plans with a slow model that's written from the spec's words.
 
-import flexgrid { Field, Plan, Problem, check }
+import flexgrid { Field, Plan, Problem, Slot, check }
 import json { Json }
 
 // Half steps in a narrow range, so that slots are often off the grid, and often touch or overlap.
 const unit = 3_125
 type Units = Int where 0 <= it <= 16
+type SignedUnits = Int where -8 <= it <= 16
 
 data Channel { centre: Int, width: Int?, guard: Int? }
 Channel is Plan { centre as :centre, width as :width, guard as :guard }
 
-data Band { channels: List<Channel>, width: Int, guard: Int? }
+data Band { channels: List<Channel>, width: Int?, guard: Int? }
 Band is Plan { width as :width, guard as :guard }
 
 data Node { degrees: List<List<Band>> }
@@ -18,13 +19,13 @@ Node is Json
 
 // A band takes the channels that came before it, and a degree takes the bands.
 type Step =
-  | channel(centre: Units, width: Units?, guard: Units?)
-  | band(width: Units, guard: Units?)
+  | channel(centre: Units, width: SignedUnits?, guard: SignedUnits?)
+  | band(width: SignedUnits?, guard: SignedUnits?)
   | degree
 
 fn node_from(steps: [Step]) -> Node {
   var degrees = List<List<Band>>(), bands = List<Band>(), channels = List<Channel>()
-  for step in steps.list() + [:band(4, none), :degree] {
+  for step in steps.list() + [:band(none, none), :degree] {
     match step {
       :channel(centre, width, guard) => channels.push(Channel {
         centre: 193_100_000 + (centre - 8) * unit,
@@ -33,7 +34,7 @@ fn node_from(steps: [Step]) -> Node {
       })
       :band(width, guard) => bands.push(Band {
         channels: replace(edit channels, []),
-        width: width * unit,
+        width: width.map(n => n * unit),
         guard: guard.map(n => n / 4 * unit),
       })
       :degree => degrees.push(replace(edit bands, []))
@@ -43,8 +44,8 @@ fn node_from(steps: [Step]) -> Node {
   Node { degrees }
 }
 
-// A slot's centre's path, and a frequency from each sliver of spectrum that the slot covers.
-data Cover { path: Text, slivers: Set<Int> }
+// A slot, and a frequency from each sliver of spectrum that it covers.
+data Cover { slot: Slot, slivers: Set<Int> }
 
 // Edges are at least 1,562.5 MHz apart, so each sliver between two has a probe. None is on an edge.
 fn slivers(centre: Int, width: Int, guard: Int) -> Set<Int> {
@@ -56,33 +57,63 @@ fn slivers(centre: Int, width: Int, guard: Int) -> Set<Int> {
   covered
 }
 
-fn model(node: Node) -> List<Text> {
-  var lines = List<Text>(), covers = List<Cover>()
+fn field(path: Str, mhz: Int?) -> Field? { Field { path, mhz: try mhz } }
+
+fn model(node: Node) -> List<Problem> {
+  var off_grid = List<Problem>(), no_width = List<Problem>(), covers = List<Cover>()
+  var widths = List<Field?>(), guards = List<Field?>()
   for d, bands in node.degrees {
     for b, band in bands {
-      if band.width % 12_500 != 0 { lines.push("bad_width degrees[{d}][{b}].width") }
+      band_width = field("degrees[{d}][{b}].width", band.width)
+      band_guard = field("degrees[{d}][{b}].guard", band.guard)
       for c, channel in band.channels {
         path = "degrees[{d}][{b}].channels[{c}]"
-        if (channel.centre - 193_100_000) % 6_250 != 0 { lines.push("off_grid {path}.centre") }
-        if channel.width is some(width) and width % 12_500 != 0 {
-          lines.push("bad_width {path}.width")
-        }
+        centre = Field { path: "{path}.centre", mhz: channel.centre }
+        own_width = field("{path}.width", channel.width)
+        own_guard = field("{path}.guard", channel.guard)
+        widths.push(own_width)
+        guards.push(own_guard)
+        if (centre.mhz - 193_100_000) % 6_250 != 0 { off_grid.push(:off_grid(centre)) }
 
-        own = slivers(
-          channel.centre,
-          channel.width else band.width,
-          channel.guard else band.guard else 0,
-        )
-        for earlier in covers {
-          if earlier.slivers.has_any(own) { lines.push("overlap {earlier.path} {path}.centre") }
+        guard = own_guard else band_guard
+        if (own_width else band_width) is some(width) {
+          covers.push(Cover {
+            slot: Slot { centre, width, guard },
+            slivers: slivers(centre.mhz, width.mhz, guard?.mhz else 0),
+          })
+        } else {
+          no_width.push(:no_width(centre))
         }
+      }
 
-        covers.push(Cover { path: "{path}.centre", slivers: own })
+      widths.push(band_width)
+      guards.push(band_guard)
+    }
+  }
+
+  bad_widths = widths.filter_map(width => width).filter(width => width.mhz % 12_500 != 0)
+  negative = (widths + guards).filter_map(size => size).filter(size => size.mhz < 0)
+  off_grid
+    + bad_widths.map(width => Problem.bad_width(width))
+    + no_width
+    + negative.map(size => Problem.negative(size))
+    + overlaps(covers)
+}
+
+// Goes up the spectrum, and pairs each slot with those that start after it.
+fn overlaps(covers: [Cover]) -> List<Problem> {
+  upward =
+    List.filled_by(covers.size, at => at).sorted_by(at => covers[at].slivers.keys().min() else 0)
+  var problems = List<Problem>()
+  for rank, lower in upward {
+    for higher in upward[rank + 1..] {
+      if covers[lower].slivers.has_any(covers[higher].slivers) {
+        problems.push(:overlap(covers[min(lower, higher)].slot, covers[max(lower, higher)].slot))
       }
     }
   }
 
-  lines
+  problems
 }
 
 fn summary(problem: Problem) -> Text {
@@ -93,9 +124,16 @@ fn summary(problem: Problem) -> Text {
   }
 }
 
-test "a check reports just what the model does, and as often" (steps: List<Step>) {
+test "a check reports just what the model does, in the same order" (steps: List<Step>) {
   node = node_from(steps)
-  expect check(node).map(summary).sorted() == model(node).sorted()
+  expect check(node) == model(node)
+}
+
+test "so it does for every small plan of two channels in a band" {
+  first = Step.channel(8, each(none, some(-4), some(3), some(4)), each(none, some(-4), some(4)))
+  second = Step.channel(each(4, 7, 8, 12), each(none, some(0), some(4)), each(none, some(0)))
+  node = node_from([first, second, :band(each(none, some(-3), some(8)), each(none, some(-4)))])
+  expect check(node) == model(node)
 }
 
 fn fields_in(problem: Problem) -> List<Field?> {
