@@ -1,0 +1,167 @@
+// Generated plans that nest every kind of type in every other, against a walk that's written by
+// hand.
+
+import flexgrid { Field, Plan, Problem, Slot, check }
+
+// Every value of these is a problem, and all slots overlap. So a report shows each marked field
+// that was found, and the width and the guard that each centre was given.
+type Centre = Int where 1 <= it <= 9
+type Width = u16 where 100 <= it <= 199
+type Guard = i32 where -9 <= it <= -1
+
+// Settings hold no centres, so they give their width and guard to whatever holds them.
+data Filter { mhz: Width?, loss: Int }
+Filter is Plan { mhz as :width }
+
+type Guarding = off | custom(Guard) | default(Int)
+Guarding is Plan { custom as :guard }
+
+data Settings { filter: Frozen<Filter>, edges: (Bool, Guarding) }
+
+data Comb { carriers: Set<Centre>, width: Width?, pilots: Map<Text, Centre>, spare: Centre }
+
+Comb is Plan {
+  carriers as :centre, pilots as :centre, width as :width
+  skip spare
+}
+
+data Band { before: Part?, guard: Guard?, parts: List<Part>, filter: Filter? }
+Band is Plan { guard as :guard }
+
+// Ports on the same shelf print alike.
+data Port { shelf: Bool, slot: Bool }
+
+Port is Shown {
+  fn text(self) -> Text { "shelf {@shelf}" }
+}
+
+type Spare = distinct Box<Part>
+
+type Part =
+  | unmarked(Int)
+  | fixed(Centre)
+  | tuned([Centre; 2])
+  | comb(Comb)
+  | band(Box<Band>)
+  | configured(Part, Settings)
+  | labelled(label: Text, inner: Part)
+  | filtered((Filter?, Box<Part>))
+  | queued(Deque<Part>)
+  | named(Map<Text, Part>)
+  | racked(Map<Port, Part>)
+  | spare(Spare)
+
+Part is Plan { fixed as :centre, tuned as :centre }
+
+data Site { parts: List<Part>, settings: Settings? }
+
+// The model hands the width and the guard down to each part, where the package hands them up.
+data Sizes { width: Field? = none, guard: Field? = none }
+
+fn Sizes.inside(self, outer: Sizes) -> Sizes {
+  Sizes { width: @width else outer.width, guard: @guard else outer.guard }
+}
+
+fn field(path: Str, mhz: Int) -> Field { Field { path, mhz } }
+
+fn Filter.width_at(self, path: Str) -> Field? { field("{path}.mhz", try @mhz) }
+
+fn Settings.sizes_at(self, path: Str) -> Sizes {
+  width = @filter.width_at("{path}.filter")
+  :custom(guard) = @edges.1 else return Sizes { width }
+  Sizes { width, guard: field("{path}.edges.1.custom", guard) }
+}
+
+data Model { centres: List<(Field, Sizes)> = [], sizes: List<Sizes> = [] }
+
+fn Model.add_part(edit self, part: Part, path: Str, around: Sizes) {
+  match part {
+    :unmarked(_) => {}
+    :fixed(mhz) => @centres.push((field("{path}.fixed", mhz), around))
+    :tuned(both) => for at, mhz in both {
+      @centres.push((field("{path}.tuned[{at}]", mhz), around))
+    }
+    :comb(comb) => @add_comb(comb, "{path}.comb", around)
+    :band(band) => @add_band(band, "{path}.band", around)
+    :configured(inner, settings) => {
+      own = settings.sizes_at("{path}.configured.1")
+      @add_part(inner, "{path}.configured.0", own.inside(around))
+      @sizes.push(own)
+    }
+    :labelled(_, inner) => @add_part(inner, "{path}.labelled.inner", around)
+    :filtered((filter, inner)) => {
+      own = Sizes { width: filter?.width_at("{path}.filtered.0") }
+      @add_part(inner, "{path}.filtered.1", own.inside(around))
+      @sizes.push(own)
+    }
+    :queued(queue) => for at, item in queue { @add_part(item, "{path}.queued[{at}]", around) }
+    :named(map) => for name, item in map { @add_part(item, "{path}.named{[name]}", around) }
+    :racked(map) => {
+      are_alike = Set.of(map.keys().map(port => port.shelf)).size < map.size
+      for at, entry in map.entry_list() {
+        position = if are_alike { "#{at}: " } else { "" }
+        @add_part(entry.value, "{path}.racked[{position}shelf {entry.key.shelf}]", around)
+      }
+    }
+    :spare(inner) => @add_part(inner.value, "{path}.spare", around)
+  }
+}
+
+fn Model.add_comb(edit self, comb: Comb, path: Str, around: Sizes) {
+  own = Sizes { width: comb.width.map(mhz => field("{path}.width", mhz)) }
+  for at, mhz in comb.carriers.keys() {
+    @centres.push((field("{path}.carriers[{at}]", mhz), own.inside(around)))
+  }
+
+  for name, mhz in comb.pilots {
+    @centres.push((field("{path}.pilots{[name]}", mhz), own.inside(around)))
+  }
+
+  @sizes.push(own)
+}
+
+fn Model.add_band(edit self, band: Band, path: Str, around: Sizes) {
+  own = Sizes {
+    width: band.filter?.width_at("{path}.filter"),
+    guard: band.guard.map(mhz => field("{path}.guard", mhz)),
+  }
+
+  if band.before is some(part) { @add_part(part, "{path}.before", own.inside(around)) }
+  for at, part in band.parts { @add_part(part, "{path}.parts[{at}]", own.inside(around)) }
+  @sizes.push(own)
+}
+
+fn expected_of(site: Site) -> List<Problem> {
+  own = site.settings?.sizes_at("settings") else Sizes {}
+  var model = Model {}
+  for at, part in site.parts { model.add_part(part, "parts[{at}]", own) }
+  model.sizes.push(own)
+
+  slots = model.centres.filter_map(((centre, sizes)) => {
+    Slot { centre, width: try sizes.width, guard: sizes.guard }
+  })
+
+  unsized = model.centres.filter(((_, sizes)) => sizes.width is none)
+  model.centres.map(((centre, _)) => Problem.off_grid(centre))
+    + model.sizes.filter_map(sizes => Problem.bad_width(try sizes.width))
+    + unsized.map(((centre, _)) => Problem.no_width(centre))
+    + model.sizes.filter_map(sizes => Problem.negative(try sizes.guard))
+    + every_pair(slots)
+}
+
+fn every_pair(slots: [Slot]) -> List<Problem> {
+  upward = List.filled_by(slots.size, at => at).sorted_by(at => {
+    2 * (slots[at].centre.mhz - (slots[at].guard?.mhz else 0)) - slots[at].width.mhz
+  })
+
+  var pairs = List<Problem>()
+  for rank, a in upward {
+    for b in upward[rank + 1..] { pairs.push(:overlap(slots[min(a, b)], slots[max(a, b)])) }
+  }
+
+  pairs
+}
+
+test "every marked field is found, and each centre gets the nearest width and guard" (site: Site) {
+  expect check(site) == expected_of(site)
+}
