@@ -2,6 +2,7 @@
 // hand.
 
 import flexgrid { Field, Plan, Problem, Slot, check }
+import json { Json }
 
 // Every value of these is a problem, and all slots overlap. So a report shows each marked field
 // that was found, and the width and the guard that each centre was given.
@@ -54,6 +55,9 @@ type Part =
 Part is Plan { fixed as :centre, tuned as :centre }
 
 data Site { parts: List<Part>, settings: Settings? }
+Site is Json
+Comb is Json
+Port is Json
 
 // The model hands the width and the guard down to each part, where the package hands them up.
 data Sizes { width: Field? = none, guard: Field? = none }
@@ -164,4 +168,48 @@ fn every_pair(slots: [Slot]) -> List<Problem> {
 
 test "every marked field is found, and each centre gets the nearest width and guard" (site: Site) {
   expect check(site) == expected_of(site)
+}
+
+// Returns the numbers that the rest of a path leads to, however it can be read.
+fn values_at(tree: json.Tree, rest: Str) -> List<Int> {
+  if rest.is_empty() {
+    return if tree.as_int() is some(mhz) { [mhz] } else { [] }
+  }
+
+  var values = List<Int>()
+  match tree {
+    :object(members) => for at, name in members.names {
+      values += values_after(members.values[at], rest, [".{name}", "{[name]}"])
+    }
+    :list(items) => for at, item in items {
+      values += values_after(item, rest, [".{at}", "[{at}]"])
+
+      // JSON leaves out the names of a case's values, and writes this kind of Map as pairs.
+      if at == 1 { values += values_after(item, rest, [".inner"]) }
+      if item is :list([key, value]) and key.get("shelf")?.as_bool() is some(shelf) {
+        values += values_after(value, rest, ["[shelf {shelf}]", "[#{at}: shelf {shelf}]"])
+      }
+    }
+    else => {}
+  }
+
+  values
+}
+
+fn values_after(tree: json.Tree, path: Str, steps: [Text]) -> List<Int> {
+  steps.filter_map(step => path.strip_prefix(step)).flat_map(rest => values_at(tree, rest))
+}
+
+// The JSON is written by other code than the walk or the model. The test above shows that an
+// overlap has no fields but these.
+test "every reported path leads to one field, which has the reported value" (site: Site) {
+  tree = json.decode<json.Tree>(json.encode_deep(site))
+  var paths = Set<Text>()
+  for problem in check(site) {
+    if problem is :off_grid(found) | :bad_width(found) | :negative(found) {
+      expect values_at(tree, ".{found.path}") == [found.mhz]
+      expect not paths.has(found.path)
+      paths.add(found.path)
+    }
+  }
 }
