@@ -1,6 +1,6 @@
 // Checking a plan of one of these types would stop the build, so the tests call the vetting itself.
 
-import type_parts { Refused }
+import type_parts { Read, Refused, Slice }
 
 fn record_refusal<R: record of Plan>() -> Text {
   vet_record<R>() catch e { return e.message }
@@ -90,4 +90,97 @@ test "a variant's cases are vetted one by one" {
 test "a map's keys can't be marked" {
   expect vet_key<(Text, Tone)>() fails Refused { .. }
   expect vet_key<(Text, Int)>() succeeds
+}
+
+// The tests below put each kind of type around others, since a walk only looks for a width or a
+// guard where the survey says that one can be.
+
+data Record<T> { value: T }
+type Case<T> = empty | full(T)
+type Distinct<T> = distinct T
+
+fn marks_of<T: Plan>() -> Set<Mark> { contents_of<T>().marks }
+
+fn marks_around<T: Plan + Key + Copy + Owned>() -> List<Set<Mark>> {
+  [
+    marks_of<Record<T>>(),
+    marks_of<(Int, T)>(),
+    marks_of<Case<T>>(),
+    marks_of<T?>(),
+    marks_of<Box<T>>(),
+    marks_of<Frozen<T>>(),
+    marks_of<Distinct<T>>(),
+    marks_of<Read<T>>(),
+    marks_of<List<T>>(),
+    marks_of<Slice<T>>(),
+    marks_of<[T; 2]>(),
+    marks_of<Deque<T>>(),
+    marks_of<Set<T>>(),
+    marks_of<Map<Int, T>>(),
+  ]
+}
+
+type Guarding = off | custom(Int)
+Guarding is Plan { custom as :guard }
+
+test "no kind of type hides a mark, or makes one up" {
+  expect marks_around<Unmarked>().all(marks => marks.is_empty())
+  expect marks_around<Tone>().all(marks => marks.keys() == [:centre])
+  expect marks_around<Filter>().all(marks => marks.keys() == [:width])
+  expect marks_around<Guarding>().all(marks => marks.keys() == [:guard])
+}
+
+test "a type that's met twice, or with other arguments, still shows its marks" {
+  expect marks_of<(Record<Int>, Record<Tone>, Record<Tone>, Case<Int>, Case<Filter>)>().keys()
+    == [:centre, :width]
+}
+
+// Vets each kind of type that could own a T, beside a centre.
+fn verdicts_on<T: Plan + Owned>() -> List<Text> {
+  [
+    record_refusal<(Tone, T)>(),
+    record_refusal<(Tone, T?)>(),
+    record_refusal<(Tone, Box<T>)>(),
+    record_refusal<(Tone, Frozen<T>)>(),
+    record_refusal<(Tone, Distinct<T>)>(),
+    record_refusal<(Tone, Read<T>)>(),
+    record_refusal<Record<T>>(),
+    variant_refusal<Case<T>>(),
+  ]
+}
+
+fn verdicts_on_collections_of<T: Plan + Key + Copy + Owned>() -> List<Text> {
+  verdicts_on<List<T>>()
+    + verdicts_on<[T; 2]>()
+    + verdicts_on<Deque<T>>()
+    + verdicts_on<Set<T>>()
+    + verdicts_on<Map<Int, T>>()
+    + [record_refusal<(Tone, Slice<T>)>()]
+}
+
+// A collection's walk drops the widths and guards that its items leave, so these must all be
+// refused.
+test "no collection, in any owner, can hold a width or a guard apart from its centres" {
+  expect verdicts_on_collections_of<Filter>().all(text => text.contains("collection of widths"))
+  expect verdicts_on_collections_of<Guarding?>().all(text => text.contains("collection of guards"))
+}
+
+test "the same owners are accepted if nothing would be dropped" {
+  verdicts = verdicts_on<Filter>()
+    + verdicts_on<Guarding>()
+    + verdicts_on_collections_of<Unmarked>()
+    + verdicts_on_collections_of<(Tone, Filter, Guarding)>()
+  expect verdicts.all(text => text == "accepted")
+}
+
+type Stack = last(Filter) | more(Filter, Stack)
+type Fork = filter(Filter) | forks(List<Fork>)
+type Nest = filter(Filter) | inner(Nest)
+
+test "a variant that contains itself can give one width at most" {
+  expect variant_refusal<Stack>()
+    == "`Stack.more` is a second width, so it's unclear which applies."
+  expect variant_refusal<Fork>()
+    == "`Fork.forks` is a collection of widths with no centres, so it's unclear which applies."
+  expect variant_refusal<Nest>() == "accepted"
 }

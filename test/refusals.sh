@@ -53,3 +53,8 @@ refused '`Shelf.gap` has a width or a guard' 'type Shelf = channel(Tone) | gap(I
 Shelf is Plan { gap as :guard }'
 
 refused "A Map's keys aren't checked" 'data Shelf { tone: Tone, owners: Map<Tone, Text> }'
+
+refused '`Card.spare` is a second guard' 'data Card { guard: Int, spare: Int }
+Card is Plan { guard as :guard, spare as :guard }
+type Slot = empty | full(Box<Card>?)
+data Shelf { slots: Map<Text, Deque<(Tone, Slot)>> }'
