@@ -1,0 +1,47 @@
+#!/bin/sh
+# Adds the package to an empty project with a wide record, and checks a million slots there. That
+# project has to prove too, since some kinds of claim are proved again for each user's types.
+set -e
+
+package=$PWD
+project=$(mktemp -d)
+trap 'rm -rf "$project"' EXIT
+cd "$project"
+head -n 1 "$package/package.stet" >package.stet
+stet add "$package" optics/flexgrid >/dev/null
+mkdir src
+
+cat >src/main.stet <<END
+must only panic explicitly
+
+import optics/flexgrid { Plan, check }
+
+data Channel { centre: Int }
+Channel is Plan { centre as :centre }
+
+data Link {
+$(seq 100 | sed 's/.*/  note_&: Int = 0,/')
+  width: Int = 50_000,
+  listed: List<Channel>,
+  keyed: Map<Int, Channel>,
+}
+
+Link is Plan { width as :width }
+
+// The slots touch, and are out of order.
+fn channel(at: Size) -> Channel { Channel { centre: 193_100_000 + at % 1_000_000 * 7_919 % 1_000_000 * 50_000 } }
+
+fn main() {
+  listed = List.filled_by(500_000, at => channel(at))
+  var keyed = Map<Int, Channel>()
+  for at in 500_000..=1_000_000 { keyed[at] = channel(at) }
+  for problem in check(Link { listed, keyed }) { Console.print("{problem}") }
+}
+END
+
+{ stet prove && stet build; } >log 2>&1 || { cat log; exit 1; }
+
+slot='centre = 193100000 MHz, width = 50000 MHz'
+echo "slots overlap: (listed[0].$slot) and (keyed[1000000].$slot)" >expected
+tmp/main >reported
+diff expected reported
