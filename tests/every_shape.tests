@@ -42,17 +42,19 @@ type Part =
   | unmarked(Int)
   | fixed(Centre)
   | tuned([Centre; 2])
+  | swept(Deque<List<Centre?>>)
   | comb(Comb)
   | band(Box<Band>)
   | configured(Part, Settings)
   | labelled(label: Text, inner: Part)
+  | wrapped(inner: Part)
   | filtered((Filter?, Box<Part>))
   | queued(Deque<Part>)
   | named(Map<Text, Part>)
   | racked(Map<Port, Part>)
   | spare(Spare)
 
-Part is Plan { fixed as :centre, tuned as :centre }
+Part is Plan { fixed as :centre, tuned as :centre, swept as :centre }
 
 data Site { parts: List<Part>, settings: Settings? }
 Site is Json
@@ -85,6 +87,13 @@ fn Model.add_part(edit self, part: Part, path: Str, around: Sizes) {
     :tuned(both) => for at, mhz in both {
       @centres.push((field("{path}.tuned[{at}]", mhz), around))
     }
+    :swept(rows) => for row, centres in rows {
+      for at, centre in centres {
+        if centre is some(mhz) {
+          @centres.push((field("{path}.swept[{row}][{at}]", mhz), around))
+        }
+      }
+    }
     :comb(comb) => @add_comb(comb, "{path}.comb", around)
     :band(band) => @add_band(band, "{path}.band", around)
     :configured(inner, settings) => {
@@ -93,6 +102,7 @@ fn Model.add_part(edit self, part: Part, path: Str, around: Sizes) {
       @sizes.push(own)
     }
     :labelled(_, inner) => @add_part(inner, "{path}.labelled.inner", around)
+    :wrapped(inner) => @add_part(inner, "{path}.wrapped.inner", around)
     :filtered((filter, inner)) => {
       own = Sizes { width: filter?.width_at("{path}.filtered.0") }
       @add_part(inner, "{path}.filtered.1", own.inside(around))
@@ -170,6 +180,17 @@ test "every marked field is found, and each centre gets the nearest width and gu
   expect check(site) == expected_of(site)
 }
 
+data Owner { centres: List<Centre>, width: Width, parts: List<Part>, guarding: Guarding }
+Owner is Plan { centres as :centre, width as :width }
+
+data Borrower { centres: [Centre], width: read Width, parts: [Part], guarding: read Guarding }
+Borrower is Plan { centres as :centre, width as :width }
+
+test "a plan that borrows its parts has the same problems as one that owns them" (owner: Owner) {
+  Owner { centres, width, parts, guarding } = owner
+  expect check(Borrower { centres, width, parts, guarding }) == check(owner)
+}
+
 // Returns the numbers that the rest of a path leads to, however it can be read.
 fn values_at(tree: json.Tree, rest: Str) -> List<Int> {
   if rest.is_empty() {
@@ -180,6 +201,9 @@ fn values_at(tree: json.Tree, rest: Str) -> List<Int> {
   match tree {
     :object(members) => for at, name in members.names {
       values += values_after(members.values[at], rest, [".{name}", "{[name]}"])
+      if name == "wrapped" {
+        values += values_after(members.values[at], rest, [".wrapped.inner"])
+      }
     }
     :list(items) => for at, item in items {
       values += values_after(item, rest, [".{at}", "[{at}]"])
@@ -200,7 +224,7 @@ fn values_after(tree: json.Tree, path: Str, steps: [Text]) -> List<Int> {
   steps.filter_map(step => path.strip_prefix(step)).flat_map(rest => values_at(tree, rest))
 }
 
-// The JSON is written by other code than the walk or the model. The test above shows that an
+// The JSON is written by other code than the walk or the model. The first test shows that an
 // overlap has no fields but these.
 test "every reported path leads to one field, which has the reported value" (site: Site) {
   tree = json.decode<json.Tree>(json.encode_deep(site))
