@@ -35,7 +35,7 @@ slots overlap: (channels[0].frequency = 193100000 MHz, channels[0].slot = 50000 
 demo/main.stet checks two operators' plans. Build it with `stet build demo/main.stet -o tmp/demo`, and run `tmp/demo`.
 
 ## Problems
-`check` returns a `List<Problem>`. A `Field` has a `path` and its `mhz`. A `Slot` has the Fields `centre`, `width` and, if one applies, `guard`.
+`check` returns a `List<Problem>`. A `Field` has a `path` and its `mhz`. A `Slot` has the Fields `centre`, `width` and, if one applies, `guard`. Each field has its own path. If a Map's keys print alike, they get their positions too, as in `ports[#2: shelf 1].frequency`.
 
 | Case | Meaning |
 |-|-|
@@ -57,11 +57,24 @@ Your program won't build if the plan's type has no centres, if a mark is on anyt
 A million slots take under a second. Each overlap is listed, and takes about 500 bytes, so 2,000 slots that are all on one frequency need about a gigabyte.
 
 ## What's proved
-These are proved for any fields that the walk finds, and any values in them:
+`check` first walks your plan to find its marked fields, and then judges them. These are proved of what it returns, for any fields that the walk finds and any values in them:
 - A centre is reported off-grid, and a width as a bad multiple, exactly when the table above says. So are `:no_width` and `:negative`.
 - Two slots are reported as overlapping exactly when some frequency is strictly inside both of their guarded intervals.
-- No pair is reported twice, in either order, given that no two slots have the same paths and values.
+- Each overlapping pair gets exactly one report, which names first the slot that was found first.
+- No problem of any kind is listed twice, given that the walk finds no path twice.
+- Problems are grouped by kind, and overlaps go up the spectrum by where their lower slot starts.
 - If there are no problems, every centre has a width, and no two channels' widths overlap.
 - No arithmetic overflows, and no index is out of range.
 
-The walk itself is only tested. That covers finding every marked field, giving each its own path that exists in the value, choosing the nearest width and guard, and refusing types. Generated plans are compared with a slow model, and their reported paths are followed through the plan's JSON. The wording of the messages is only tested too.
+These are proved of the steps that the walk takes:
+- Different fields of a record, items of a collection or entries of a Map never lead to the same path, however the Map's keys print.
+- A centre that has been given a width or a guard never has it replaced by another.
+
+## What's only tested
+The proofs stop at the walk itself, since one about that would have to be made again for each of your types. So these are only tested:
+- It finds every marked field once, reports it under a path that exists in the value, and chooses the nearest width and guard. Generated plans that nest every kind of type, including their own, are compared with a walk that's written by hand. Their reported paths are also followed through the plan's JSON.
+- The rest of the order of problems. Whole reports on generated plans are compared with a slow model, in order.
+- A type whose marks would be ignored or ambiguous is refused. That's tried on a fixed list of types, with each kind of collection in each kind of owner.
+- The wording of the messages, and how a Map's key is spelled in a path.
+
+No rule is left to a check at run time.
