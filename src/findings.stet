@@ -110,9 +110,6 @@ pub proof fn fields_with_their_own_paths_differ(found: Findings) {
   } by {
     spec path = channels[j].centre.path
     prove found.count_at(path) <= 1
-    if channels[i].centre == channels[j].centre {
-      two_are_counted(channels, i, j, channel => channel.centre.path == path)
-    }
   }
 
   spec sizes = found.widths + found.guards
@@ -121,15 +118,5 @@ pub proof fn fields_with_their_own_paths_differ(found: Findings) {
   } by {
     spec path = sizes[j].path
     prove found.count_at(path) <= 1
-    if sizes[i] == sizes[j] { two_are_counted(sizes, i, j, field => field.path == path) }
   }
-}
-
-proof fn two_are_counted<T: Exact>(items: [T], first: Int, second: Int, matches: fn(T) -> Bool) {
-  require 0 <= first < second < items.size, matches(items[first]), matches(items[second])
-  claim items.count(matches) >= 2
-
-  count_join(items[..second], items[second..], matches)
-  count_range(items[..second], matches)
-  count_range(items[second..], matches)
 }

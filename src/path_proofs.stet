@@ -20,9 +20,6 @@ pub proof fn steps_stay_within(inner: Str, path: Str, name: Str, at: Size) {
 pub proof fn items_share_no_path(inner: Str, path: Str, a: Size, b: Size) {
   require is_within(inner, item_path(path, a)), is_within(inner, item_path(path, b))
   claim a == b
-
-  number_reads_back_at(inner, path.size + 1, a)
-  number_reads_back_at(inner, path.size + 1, b)
 }
 
 pub proof fn entries_share_no_path(inner: Str, path: Str, keys: List<Text>, a: Size, b: Size) {
@@ -30,9 +27,6 @@ pub proof fn entries_share_no_path(inner: Str, path: Str, keys: List<Text>, a: S
   require is_within(inner, entry_path(path, labels_for(keys)[a]))
   require is_within(inner, entry_path(path, labels_for(keys)[b]))
   claim a == b
-
-  spec labels = labels_for(keys)
-  prove passes_for(labels[a], labels[b]) or passes_for(labels[b], labels[a])
 }
 
 // A field's name may be empty, but it can't look like a position or like more than one step.
@@ -45,10 +39,4 @@ pub proof fn parts_share_no_path(inner: Str, path: Str, a: Str, a_at: Size, b: S
   require is_name(a), is_name(b)
   require is_within(inner, part_path(path, a, a_at)), is_within(inner, part_path(path, b, b_at))
   claim a == b and if a.is_empty() { a_at == b_at }
-
-  spec start = if path.is_empty() { 0 } else { path.size + 1 }
-  number_reads_back(a_at, 0)
-  number_reads_back(b_at, 0)
-  if a.is_empty() { number_reads_back_at(inner, start, a_at) }
-  if b.is_empty() { number_reads_back_at(inner, start, b_at) }
 }

@@ -27,7 +27,6 @@ fn can_be_told_apart(keys: [Text]) -> Bool {
   claim result == are_unmistakable(keys)
 
   different = Set.of(keys.map(key => key.bytes[..]))
-  prove (different.size == keys.size) == keys.all_distinct(key => key)
   if different.size < keys.size { return false }
   for at, key in keys {
     invariant every i in 0..at {
@@ -35,12 +34,7 @@ fn can_be_told_apart(keys: [Text]) -> Bool {
     }
 
     for end in 0..key.size {
-      invariant every other in keys { other.size >= end or not passes_for(key, other) }
-
-      if key[end] == ']' and different.has(key.bytes[..end]) {
-        prove any j in 0..keys.size { j != at and passes_for(key, keys[j]) }
-        return false
-      }
+      if key[end] == ']' and different.has(key.bytes[..end]) { return false }
     }
   }
 

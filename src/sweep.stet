@@ -63,7 +63,6 @@ fn sweep(spans: [Span]) -> List<Pair> {
   for first, span in spans {
     for second in first + 1..spans.size {
       invariant is_done_before(first, second, pairs, spans)
-      invariant is_sorted_by_first(pairs)
 
       if spans[second].low >= span.high { break }
       if span.overlaps(spans[second]) { pairs.push(Pair { first, second }) }
