@@ -10,7 +10,7 @@
 1. A centre is reported off-grid exactly when its offset from 193.1 THz isn't divisible by 6,250 MHz.
 2. A width is reported as a bad multiple exactly when it isn't divisible by 12,500 MHz.
 3. Two slots are reported as overlapping exactly when their guarded intervals share more than a boundary point.
-4. Each overlapping pair is reported once.
+4. Each overlapping pair is reported once, and so is every other problem.
 5. Every reported path names a field that exists in the checked value, and comes with that field's value. No two fields have the same path.
 6. A marked field is never passed over in silence. Unless the operator skips the field that it's in, it's checked, or the plan's type is refused when the program is built.
 7. A plan with no problems never has two channels on the same spectrum.

@@ -74,7 +74,7 @@ These are proved of the steps that the walk takes:
 The proofs stop at the walk itself, since one about that would have to be made again for each of your types. So these are only tested:
 - It finds every marked field once, reports it under a path that exists in the value, and chooses the nearest width and guard. Generated plans that nest every kind of type, including their own, are compared with a walk that's written by hand. Their reported paths are also followed through the plan's JSON.
 - The rest of the order of problems. Whole reports on generated plans are compared with a slow model, in order.
-- A type whose marks would be ignored or ambiguous is refused. That's tried on a fixed list of types, with each kind of collection in each kind of owner.
+- A type whose marks would be ignored or ambiguous is refused. That's tried on a fixed list of types, which has every kind of collection and of owner.
 - The wording of the messages, and how a Map's key is spelled in a path.
 
 No rule is left to a check at run time.
