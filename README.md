@@ -54,7 +54,7 @@ demo/main.stet checks two operators' plans. Build it with `stet build demo/main.
 
 Your program won't build if the plan's type has no centres, if a mark is on anything else, or if a record has two widths or two guards. Nor will it if a collection holds widths or guards apart from their centres.
 
-A million slots take under a second. Each overlap is listed, and takes about 500 bytes, so 2,000 slots that are all on one frequency need about a gigabyte.
+A million slots take under a second, and a field with no marks on it or in it takes no time, however much it holds. Each overlap is listed, and takes about 500 bytes, so 2,000 slots that are all on one frequency need about a gigabyte.
 
 ## What's proved
 `check` first walks your plan to find its marked fields, and then judges them. These are proved of what it returns, for any fields that the walk finds and any values in them:

@@ -23,4 +23,5 @@ fn contents_of<T: Plan>() -> Contents {
   T.survey(edit seen)
 }
 
+const holds_marks<T: Plan>: Bool = not contents_of<T>().marks.is_empty()
 const holds_centres<T: Plan>: Bool = contents_of<T>().marks.has(:centre)

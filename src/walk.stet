@@ -48,6 +48,9 @@ fn settle<Owner: Plan>(take sizing: Sizing, start: Size, edit found: Findings) -
   Sizing {}
 }
 
+// A part with no mark on it or in it is left alone, since it may be far larger than the channels.
+fn needs_walk<Part: Plan>(mark: Mark?) -> Bool { mark is not none or holds_marks<Part> }
+
 pub fn findings_of<T: Plan>(plan: T) -> Findings {
   _ = vetted_plan<T>
   var found = Findings.new()
@@ -60,8 +63,10 @@ every record of Plan is Plan {
     _ = vetted_record<Self>
     start = found.channels.size
     var sizing = Sizing {}
-    for part in Self {
-      sizing.add(self[part].walk(part.note, part_path(path, part.name, part.index), edit found))
+    for part<F> in Self {
+      if needs_walk<F>(part.note) {
+        sizing.add(self[part].walk(part.note, part_path(path, part.name, part.index), edit found))
+      }
     }
 
     settle<Self>(sizing, start, edit found)
@@ -84,7 +89,7 @@ every variant of Plan is Plan {
     match self {
       for case(values) => {
         case_path = part_path(path, case.name, case.index)
-        for part in case {
+        for part<F> in case {
           is_only_value = case.size == 1 and part.name.is_empty()
           value_path = if is_only_value {
             case_path
@@ -92,7 +97,9 @@ every variant of Plan is Plan {
             part_path(case_path, part.name, part.index)
           }
 
-          sizing.add(values[part].walk(case.note, value_path, edit found))
+          if needs_walk<F>(case.note) {
+            sizing.add(values[part].walk(case.note, value_path, edit found))
+          }
         }
       }
     }

@@ -54,6 +54,11 @@ Shelf is Plan { gap as :guard }'
 
 refused "A Map's keys aren't checked" 'data Shelf { tone: Tone, owners: Map<Tone, Text> }'
 
+# A check never goes into `log`, whose only marks are in a key.
+refused "A Map's keys aren't checked" 'data Log { owners: Map<Tone, Text> }
+type Entry = blank | log(Log)
+data Shelf { tone: Tone, log: List<Entry> }'
+
 refused '`Card.spare` is a second guard' 'data Card { guard: Int, spare: Int }
 Card is Plan { guard as :guard, spare as :guard }
 type Slot = empty | full(Box<Card>?)

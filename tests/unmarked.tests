@@ -20,6 +20,12 @@ test "a history of merged revisions doesn't hold up a check" {
   expect check(Link { history }) == off_grid_at("channel.f")
 }
 
+test "nor does a long one" {
+  var history = Frozen.of(Revision {})
+  for _ in 0..100_000 { history = Frozen.of(Revision { parents: [history] }) }
+  expect check(Link { history }) == off_grid_at("channel.f")
+}
+
 // A million million numbers in a few kilobytes, so a check that goes through them never ends.
 type Thousand<T> = Frozen<List<T>>
 type Samples = Thousand<Thousand<Thousand<Thousand<Int>>>>
