@@ -1,23 +1,42 @@
 #!/bin/sh
-# Builds a library on the package, as an operator who shares their records would, and adds that to
-# an empty project. `stet add` proves the package's guards again there.
+# Builds libraries on the package, as an operator who shares their records would, and adds each to
+# an empty project. `stet add` proves the package's guards again there, and how well it does depends
+# on what the library uses.
 set -e
 
 package=$PWD
-project=$(mktemp -d)
-trap 'rm -rf "$project"' EXIT
-cd "$project"
+work=$(mktemp -d)
+trap 'rm -rf "$work"' EXIT
+cd "$work"
 mkdir records
-head -n 1 "$package/package.stet" | tee package.stet >records/package.stet
-(cd records && stet add "$package" optics/flexgrid >/dev/null)
+head -n 1 "$package/package.stet" >records/package.stet
+(cd records && stet add "$package" optics/flexgrid >/dev/null 2>&1)
+status=0
 
-cat >records/records.stet <<END
-pub module
+# Adds a library that declares $1.
+add() {
+  printf 'pub module\n\nimport optics/flexgrid\n\n%s\n' "$1" >records/records.stet
+  project=$(mktemp -d "$work/project.XXXXXX")
+  head -n 1 "$package/package.stet" >"$project/package.stet"
+  if ! (cd "$project" && stet add ../records operator/records) >log 2>&1; then
+    echo "Couldn't add: $1"
+    cat log
+    status=1
+  fi
+}
 
-import optics/flexgrid { Plan }
+marks='pub data Channel { centre: Int }
+Channel is flexgrid.Plan { centre as :centre }'
 
-pub data Channel { centre: Int }
-Channel is Plan { centre as :centre }
-END
+add "$marks"
 
-stet add ./records operator/records >log 2>&1 || { cat log; exit 1; }
+add 'pub fn describe(problem: flexgrid.Problem) -> Text { "{problem}" }'
+
+add 'pub fn is_clean<T: flexgrid.Plan>(plan: T) -> Bool { flexgrid.check(plan).is_empty() }'
+
+add "$marks
+pub type Port = dark | lit(Channel) | patched(Box<Port>)
+pub data Node { ports: Map<Text, Deque<Port?>>, spares: Set<Channel>, pair: [Channel; 2] }
+pub fn is_clean(node: Node) -> Bool { flexgrid.check(node).is_empty() }"
+
+exit $status
