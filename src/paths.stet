@@ -15,7 +15,8 @@ pub fn entry_path(path: Str, label: Str) -> Text { "{path}[{label}]" }
 // Returns a label for each of a Map's keys, given how they print. A key may print in any way, so if
 // one could be taken for another, they all get their positions too.
 pub fn labels_for(take keys: List<Text>) -> List<Text> {
-  claim result.size == old keys.size and are_unmistakable(result)
+  claim result.size == old keys.size  // By itself, it's short enough to remove a caller's guard.
+  claim are_unmistakable(result)
   claim if are_unmistakable(old keys) { result == old keys }
 
   if can_be_told_apart(keys) { return keys }

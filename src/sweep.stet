@@ -45,9 +45,9 @@ fn order_by_low_edge(spans: [Span]) -> List<Size> {
     every i in 0..j { spans[result[i]].low <= spans[result[j]].low }
   }
 
-  var order = List<Size>.filled_by(spans.size, at => at)
-  order.sort_by(at => spans[at].low)
-  order
+  var edges = List<(i128, Size)>.filled_by(spans.size, at => (spans[at].low, at))
+  edges.sort_by(((low, _)) => low)
+  edges.map(((_, at)) => at)
 }
 
 // Compares each span with those that start before it ends, which come straight after it.
