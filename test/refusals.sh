@@ -37,6 +37,9 @@ refused() {
 build 'type Shelf { tone: Tone }
 Shelf is Plan { may read }' || { cat log; exit 1; }
 
+build 'type Tags = distinct Map<Text, Tags>
+data Shelf { tone: Tone, tags: Tags }' || { cat log; exit 1; }
+
 refused 'Say `may read`' 'type Card { tone: Tone }
 data Shelf { tone: Tone, card: Card }'
 
