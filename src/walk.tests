@@ -135,6 +135,43 @@ test "a type that's met twice, or with other arguments, still shows its marks" {
     == [:centre, :width]
 }
 
+// Only a record, a variant or a distinct type can contain itself. Each of these is all that's on
+// its loop, apart from the types that it goes through.
+data RecordLoop { next: List<RecordLoop> }
+type VariantLoop = end | next(List<VariantLoop>)
+type ListLoop = distinct List<ListLoop>
+type DequeLoop = distinct Deque<DequeLoop>
+type MapLoop = distinct Map<Int, MapLoop>
+type BoxLoop = distinct Box<BoxLoop>?
+type FrozenLoop = distinct Frozen<[FrozenLoop; 2]>?
+type Ping = distinct List<Pong>
+type Pong = distinct List<Ping>
+type MarkedLoop = distinct List<(MarkedLoop, Tone)>
+
+fn expect_just_the_marks_beside<Loop: Plan + Owned>() {
+  expect marks_of<Loop>().is_empty()
+  expect marks_of<(Loop, Loop, Tone)>().keys() == [:centre]
+  expect record_refusal<Holder<Loop>>().contains("has to hold whole megahertz")
+}
+
+test "the survey ends on every kind of type that contains itself" {
+  expect_just_the_marks_beside<RecordLoop>()
+  expect_just_the_marks_beside<VariantLoop>()
+  expect_just_the_marks_beside<ListLoop>()
+  expect_just_the_marks_beside<DequeLoop>()
+  expect_just_the_marks_beside<MapLoop>()
+  expect_just_the_marks_beside<BoxLoop>()
+  expect_just_the_marks_beside<FrozenLoop>()
+  expect_just_the_marks_beside<Ping>()
+  expect marks_of<MarkedLoop>().keys() == [:centre]
+}
+
+test "a wrapper that's met twice, or with other arguments, still shows its marks" {
+  expect marks_of<(Distinct<Int>, Distinct<Tone>, Distinct<Tone>, Box<Int>, Box<Filter>)>().keys()
+    == [:centre, :width]
+  expect record_refusal<Holder<Distinct<Distinct<Int>>>>() == "accepted"
+}
+
 // Vets each kind of type that could own a T, beside a centre.
 fn verdicts_on<T: Plan + Owned>() -> List<Text> {
   [
