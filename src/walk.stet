@@ -129,6 +129,8 @@ every wrapper of Plan is Plan {
 
   fn survey(edit seen: Set<Text>) -> Contents {
     var contents = Contents {}
+    if seen.has(Self.facts.full_name) { return contents }
+    seen.add(Self.facts.full_name)
     for part<F> in Self { contents = F.survey(edit seen) }
     contents
   }
