@@ -48,13 +48,13 @@ demo/main.stet checks two operators' plans. Build it with `stet build demo/main.
 ## How a plan is read
 - **Each centre is a slot.** It takes the width and the guard of the nearest record around it that has one. So a band's guard applies to all its channels, unless a channel has its own. A record that can't hold centres, such as a band's settings, gives its width or guard to the record around it.
 - **A guard is added on each side.** The guarded interval runs from `centre - width / 2 - guard` to `centre + width / 2 + guard`, with no rounding.
-- **All the slots in the value are compared.** If your degrees are separate fibres that may reuse a frequency, call `check` on each degree, as the demo does.
+- **All the slots in the value are compared.** If your degrees are separate fibres that may reuse a frequency, call `check` on each degree, as the demo does. A check sees only the value that it's given, so a guard that's kept on the node above isn't added, and nothing warns you. Keep it on the degree or below.
 - **A mark goes on** an Int, i32, u32, i16 or u16, or on a refined, distinct or optional one. A collection of them can be marked `:centre`. A variant's case that holds one can be marked too, as in `Guarding is Plan { custom as :guard }`.
 - **The walk goes through** records, tuples, variants, optionals, lists, arrays, Deques, Sets, Maps' values, Boxes and Frozens. A `data` record with no marks needs no line. One with private fields needs `may read` in its line. To leave a field out, write `skip` and its name there.
 
 Your program won't build if the plan's type has no centres, if a mark is on anything else, or if a record has two widths or two guards. Nor will it if a collection holds widths or guards apart from their centres.
 
-A million slots take under a second, and a field with no marks on it or in it takes no time, however much it holds. Each overlap is listed, and takes about 500 bytes, so 2,000 slots that are all on one frequency need about a gigabyte.
+A million slots take under a second, and a field with no marks on it or in it takes no time, however much it holds. Each overlap is listed, and takes about 500 bytes, so 2,000 slots that are all on one frequency need about a gigabyte. Each field has its whole path, so keep long runs of channels in a collection: 30,000 that are each inside the one before take about 12 gigabytes.
 
 ## What's proved
 `check` first walks your plan to find its marked fields, and then judges them. These are proved of what it returns, for any fields that the walk finds and any values in them:
@@ -63,18 +63,19 @@ A million slots take under a second, and a field with no marks on it or in it ta
 - Each overlapping pair gets exactly one report, which names first the slot that was found first.
 - No problem of any kind is listed twice, given that the walk finds no path twice.
 - Problems are grouped by kind, and overlaps go up the spectrum by where their lower slot starts.
-- If there are no problems, every centre has a width, and no two channels' widths overlap.
+- If there are no problems, every centre has a width, and no two channels' widths overlap. A width of 0 overlaps nothing.
 - No arithmetic overflows, and no index is out of range.
 
-These are proved of the steps that the walk takes:
-- Different fields of a record, items of a collection or entries of a Map never lead to the same path, however the Map's keys print.
+These are proved of the steps that the walk is built from, but not that it takes the right ones:
+- Steps to different fields of a record, items of a collection or entries of a Map never lead to the same path, however the Map's keys print.
 - A centre that has been given a width or a guard never has it replaced by another.
 
 ## What's only tested
 The proofs stop at the walk itself, since one about that would have to be made again for each of your types. So these are only tested:
-- It finds every marked field once, reports it under a path that exists in the value, and chooses the nearest width and guard. Generated plans that nest every kind of type, including their own, are compared with a walk that's written by hand. Their reported paths are also followed through the plan's JSON.
+- It finds every marked field once, reports it under a path of its own that exists in the value, and chooses the nearest width and guard. Generated plans that nest every kind of type, including their own, are compared with a walk that's written by hand. Their reported paths are also followed through the plan's JSON.
 - The rest of the order of problems. Whole reports on generated plans are compared with a slow model, in order.
 - A type whose marks would be ignored or ambiguous is refused. That's tried on a fixed list of types, which has every kind of collection and of owner.
+- Unmarked data takes no time. That's tried with each kind of type that can hold it.
 - The wording of the messages, and how a Map's key is spelled in a path.
 
 No rule is left to a check at run time.
