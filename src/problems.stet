@@ -16,6 +16,8 @@ pub type Problem =
   | no_width(centre: Field)
   // A width or a guard is below zero, which shrinks its slots and could hide an overlap.
   | negative(field: Field)
+  // A centre or a width is 0, as a blank cell often becomes. It hides the real value's overlaps.
+  | zero(field: Field)
 
 Problem is Shown {
   fn text(self) -> Text {
@@ -25,6 +27,7 @@ Problem is Shown {
       :overlap(first, second) => "slots overlap: ({first}) and ({second})"
       :no_width(centre) => "centre has no width: {centre}"
       :negative(field) => "width or guard is negative: {field}"
+      :zero(field) => "centre or width is zero: {field}"
     }
   }
 }
@@ -51,11 +54,15 @@ fn field_problems(found: Findings) -> List<Problem> {
   bad_widths = found.widths.filter(width => not grid.is_whole_width(width.mhz))
   unsized = found.channels.filter(channel => channel.width is none)
   negative = (found.widths + found.guards).filter(field => field.mhz < 0)
+  zero_centres = found.channels.filter(channel => channel.centre.mhz == 0)
+  zero_widths = found.widths.filter(width => width.mhz == 0)
 
   off_grid.map(channel => Problem.off_grid(channel.centre))
     + bad_widths.map(width => Problem.bad_width(width))
     + unsized.map(channel => Problem.no_width(channel.centre))
     + negative.map(field => Problem.negative(field))
+    + zero_centres.map(channel => Problem.zero(channel.centre))
+    + zero_widths.map(width => Problem.zero(width))
 }
 
 fn overlaps_among(slots: [Slot]) -> List<Problem> {
@@ -189,7 +196,8 @@ spec fn rank_of(problem: Problem) -> Int {
     :bad_width(_) => 2
     :no_width(_) => 3
     :negative(_) => 4
-    :overlap(_, _) => 5
+    :zero(_) => 5
+    :overlap(_, _) => 6
   }
 }
 

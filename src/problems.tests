@@ -53,6 +53,7 @@ test "each kind of problem prints with its paths and values" {
   expect "{Problem.bad_width(a.width)}" == "width isn't a multiple of 12.5 GHz: a.width = 2 MHz"
   expect "{Problem.no_width(a.centre)}" == "centre has no width: a.centre = 1 MHz"
   expect "{Problem.negative(b.width)}" == "width or guard is negative: b.width = -4 MHz"
+  expect "{Problem.zero(slot("c", 1, 0).width)}" == "centre or width is zero: c.width = 0 MHz"
   expect "{Problem.overlap(a, b)}"
     == "slots overlap: (a.centre = 1 MHz, a.width = 2 MHz) and (b.centre = 3 MHz, b.width = -4 MHz, b.guard = 5 MHz)"
 }

@@ -6,7 +6,7 @@ import json { Json }
 
 // Every value of these is a problem, and all slots overlap. So a report shows each marked field
 // that was found, and the width and the guard that each centre was given.
-type Centre = Int where 1 <= it <= 9
+type Centre = Int where 0 <= it <= 9
 type Width = u16 where 100 <= it <= 199
 type Guard = i32 where -9 <= it <= -1
 
@@ -156,10 +156,12 @@ fn expected_of(site: Site) -> List<Problem> {
   })
 
   unsized = model.centres.filter(((_, sizes)) => sizes.width is none)
-  model.centres.map(((centre, _)) => Problem.off_grid(centre))
+  centres = model.centres.map(((centre, _)) => centre)
+  centres.filter(centre => centre.mhz != 0).map(centre => Problem.off_grid(centre))
     + model.sizes.filter_map(sizes => Problem.bad_width(try sizes.width))
     + unsized.map(((centre, _)) => Problem.no_width(centre))
     + model.sizes.filter_map(sizes => Problem.negative(try sizes.guard))
+    + centres.filter(centre => centre.mhz == 0).map(centre => Problem.zero(centre))
     + every_pair(slots)
 }
 
@@ -230,7 +232,7 @@ test "every reported path leads to one field, which has the reported value" (sit
   tree = json.decode<json.Tree>(json.encode_deep(site))
   var paths = Set<Text>()
   for problem in check(site) {
-    if problem is :off_grid(found) | :bad_width(found) | :negative(found) {
+    if problem is :off_grid(found) | :bad_width(found) | :negative(found) | :zero(found) {
       expect values_at(tree, ".{found.path}") == [found.mhz]
       expect not paths.has(found.path)
       paths.add(found.path)

@@ -17,9 +17,10 @@ Band is Plan { width as :width, guard as :guard }
 data Node { degrees: List<List<Band>> }
 Node is Json
 
-// A band takes the channels that came before it, and a degree takes the bands.
+// A band takes the channels that came before it, and a degree takes the bands. A centre that's none
+// was left blank, and becomes 0.
 type Step =
-  | channel(centre: Units, width: SignedUnits?, guard: SignedUnits?)
+  | channel(centre: Units?, width: SignedUnits?, guard: SignedUnits?)
   | band(width: SignedUnits?, guard: SignedUnits?)
   | degree
 
@@ -28,7 +29,7 @@ fn node_from(steps: [Step]) -> Node {
   for step in steps.list() + [:band(none, none), :degree] {
     match step {
       :channel(centre, width, guard) => channels.push(Channel {
-        centre: 193_100_000 + (centre - 8) * unit,
+        centre: centre.map(n => 193_100_000 + (n - 8) * unit) else 0,
         width: width.map(n => n * unit),
         guard: guard.map(n => n / 4 * unit),
       })
@@ -50,8 +51,10 @@ data Cover { slot: Slot, slivers: Set<Int> }
 // Edges are at least 1,562.5 MHz apart, so each sliver between two has a probe. None is on an edge.
 fn slivers(centre: Int, width: Int, guard: Int) -> Set<Int> {
   var covered = Set<Int>()
-  for probe in 193_000_100..193_200_000 by 1_250 {
-    if 2 * (probe - centre).abs() < width + 2 * guard { covered.add(probe) }
+  for middle in [0, 193_100_000] {
+    for probe in middle - 99_900..middle + 100_000 by 1_250 {
+      if 2 * (probe - centre).abs() < width + 2 * guard { covered.add(probe) }
+    }
   }
 
   covered
@@ -61,7 +64,7 @@ fn field(path: Str, mhz: Int?) -> Field? { Field { path, mhz: try mhz } }
 
 fn model(node: Node) -> List<Problem> {
   var off_grid = List<Problem>(), no_width = List<Problem>(), covers = List<Cover>()
-  var widths = List<Field?>(), guards = List<Field?>()
+  var centres = List<Field?>(), widths = List<Field?>(), guards = List<Field?>()
   for d, bands in node.degrees {
     for b, band in bands {
       band_width = field("degrees[{d}][{b}].width", band.width)
@@ -71,6 +74,7 @@ fn model(node: Node) -> List<Problem> {
         centre = Field { path: "{path}.centre", mhz: channel.centre }
         own_width = field("{path}.width", channel.width)
         own_guard = field("{path}.guard", channel.guard)
+        centres.push(centre)
         widths.push(own_width)
         guards.push(own_guard)
         if (centre.mhz - 193_100_000) % 6_250 != 0 { off_grid.push(:off_grid(centre)) }
@@ -93,10 +97,12 @@ fn model(node: Node) -> List<Problem> {
 
   bad_widths = widths.filter_map(width => width).filter(width => width.mhz % 12_500 != 0)
   negative = (widths + guards).filter_map(size => size).filter(size => size.mhz < 0)
+  zeros = (centres + widths).filter_map(field => field).filter(field => field.mhz == 0)
   off_grid
     + bad_widths.map(width => Problem.bad_width(width))
     + no_width
     + negative.map(size => Problem.negative(size))
+    + zeros.map(field => Problem.zero(field))
     + overlaps(covers)
 }
 
@@ -118,7 +124,7 @@ fn overlaps(covers: [Cover]) -> List<Problem> {
 
 fn summary(problem: Problem) -> Text {
   match problem {
-    :off_grid(field) | :bad_width(field) | :no_width(field) | :negative(field) =>
+    :off_grid(field) | :bad_width(field) | :no_width(field) | :negative(field) | :zero(field) =>
       "{problem.name} {field.path}"
     :overlap(a, b) => "overlap {a.centre.path} {b.centre.path}"
   }
@@ -136,9 +142,19 @@ test "so it does for every small plan of two channels in a band" {
   expect check(node) == model(node)
 }
 
+test "and for every way to leave their fields at 0" {
+  sizes: List<SignedUnits?> = [none, 0, 4]
+  first = Step.channel(each(none, some(8)), each(sizes), none)
+  second = Step.channel(each(none, some(8)), each(sizes), each(sizes))
+  node = node_from([first, second, :band(each(sizes), each(none, some(4)))])
+  expect check(node) == model(node)
+}
+
 fn fields_in(problem: Problem) -> List<Field?> {
   match problem {
-    :off_grid(field) | :bad_width(field) | :no_width(field) | :negative(field) => [field]
+    :off_grid(field) | :bad_width(field) | :no_width(field) | :negative(field) | :zero(field) => [
+      field,
+    ]
     :overlap(a, b) => [a.centre, a.width, a.guard, b.centre, b.width, b.guard]
   }
 }
