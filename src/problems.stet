@@ -53,14 +53,16 @@ fn field_problems(found: Findings) -> List<Problem> {
   off_grid = found.channels.filter(channel => not grid.is_on_grid(channel.centre.mhz))
   bad_widths = found.widths.filter(width => not grid.is_whole_width(width.mhz))
   unsized = found.channels.filter(channel => channel.width is none)
-  negative = (found.widths + found.guards).filter(field => field.mhz < 0)
+  negative_widths = found.widths.filter(width => width.mhz < 0)
+  negative_guards = found.guards.filter(guard => guard.mhz < 0)
   zero_centres = found.channels.filter(channel => channel.centre.mhz == 0)
   zero_widths = found.widths.filter(width => width.mhz == 0)
 
   off_grid.map(channel => Problem.off_grid(channel.centre))
     + bad_widths.map(width => Problem.bad_width(width))
     + unsized.map(channel => Problem.no_width(channel.centre))
-    + negative.map(field => Problem.negative(field))
+    + negative_widths.map(width => Problem.negative(width))
+    + negative_guards.map(guard => Problem.negative(guard))
     + zero_centres.map(channel => Problem.zero(channel.centre))
     + zero_widths.map(width => Problem.zero(width))
 }
