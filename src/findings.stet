@@ -102,6 +102,7 @@ pub proof fn fields_with_their_own_paths_differ(found: Findings) {
   require found.has_no_path_twice()
   claim found.channels.all_distinct(channel => channel.centre)
   claim (found.widths + found.guards).all_distinct(field => field)
+  claim every channel in found.channels { not found.widths.has(channel.centre) }
   claim found.slots().all_distinct(slot => slot)
 
   spec channels = found.channels
@@ -110,6 +111,10 @@ pub proof fn fields_with_their_own_paths_differ(found: Findings) {
   } by {
     spec path = channels[j].centre.path
     prove found.count_at(path) <= 1
+  }
+
+  prove every channel in channels { not found.widths.has(channel.centre) } by {
+    prove found.count_at(channel.centre.path) <= 1
   }
 
   spec sizes = found.widths + found.guards

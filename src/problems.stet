@@ -45,6 +45,7 @@ fn field_problems(found: Findings) -> List<Problem> {
   claim reports_off_grid_centres(result, found)
   claim reports_bad_widths(result, found)
   claim reports_unusable_fields(result, found)
+  claim reports_zeros(result, found)
   claim is_in_order(result)
   claim if found.has_no_path_twice() { result.all_distinct(problem => problem) } by {
     fields_with_their_own_paths_differ(found)
@@ -96,6 +97,7 @@ pub spec fn is_report_on(problems: [Problem], found: Findings) -> Bool {
   reports_off_grid_centres(problems, found)
     and reports_bad_widths(problems, found)
     and reports_unusable_fields(problems, found)
+    and reports_zeros(problems, found)
     and reports_only_overlaps(problems, found.slots())
     and reports_every_overlap(problems, found.slots())
     and reports_no_overlap_twice(problems, found.slots())
@@ -126,6 +128,13 @@ spec fn reports_unusable_fields(problems: [Problem], found: Findings) -> Bool {
     is_unsized = found.channels.any(channel => channel.centre == field and channel.width is none)
     is_negative = field.mhz < 0 and (found.widths.has(field) or found.guards.has(field))
     problems.has(:no_width(field)) == is_unsized and problems.has(:negative(field)) == is_negative
+  }
+}
+
+spec fn reports_zeros(problems: [Problem], found: Findings) -> Bool {
+  every field: Field {
+    is_centre = found.channels.any(channel => channel.centre == field)
+    problems.has(:zero(field)) == (field.mhz == 0 and (is_centre or found.widths.has(field)))
   }
 }
 
