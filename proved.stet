@@ -4,18 +4,23 @@ import ./src/findings { Channel, Findings }
 import ./src/problems { Problem, is_report_on }
 import ./src/slots { Slot, share_spectrum, spans_overlap_when_slots_do }
 
-// If there are no problems, every channel has a width, and no two signals are on the same spectrum.
-// `check` claims the first of the two requirements.
+// If there are no problems, every channel has a centre other than 0 and a width above 0, and no two
+// signals are on the same spectrum. `check` claims the first of the two requirements.
 pub proof fn a_clean_plan_has_no_clash(problems: [Problem], found: Findings) {
   require is_report_on(problems, found), problems.is_empty()
-  claim every channel in found.channels { channel.width is not none }
+  claim every channel in found.channels { is_filled_in(channel) }
   claim every j in 0..found.channels.size {
     every i in 0..j { are_apart(found.channels[i], found.channels[j]) }
   }
 
   spec slots = found.slots()
   prove every channel in found.channels { not problems.has(:no_width(channel.centre)) }
-  prove every slot in slots { is_not_negative(slot) }
+  prove every channel in found.channels {
+    not problems.has(:zero(channel.centre))
+      and (if channel.width is some(width) { not problems.has(:zero(width)) })
+  }
+
+  prove every slot in slots { takes_up_spectrum(slot) }
   prove every j in 0..slots.size {
     every i in 0..j { are_apart(found.channels[i], found.channels[j]) }
   } by {
@@ -23,19 +28,23 @@ pub proof fn a_clean_plan_has_no_clash(problems: [Problem], found: Findings) {
   }
 }
 
-spec fn are_apart(a: Channel, b: Channel) -> Bool {
-  a_width = a.width?.mhz else 0
-  b_width = b.width?.mhz else 0
-  a_width == 0 or b_width == 0 or 2 * (a.centre.mhz - b.centre.mhz).abs() >= a_width + b_width
+spec fn is_filled_in(channel: Channel) -> Bool {
+  channel.centre.mhz != 0 and channel.width is some(width) and width.mhz > 0
 }
 
-spec fn is_not_negative(slot: Slot) -> Bool {
-  slot.width.mhz >= 0 and (slot.guard?.mhz else 0) >= 0
+spec fn are_apart(a: Channel, b: Channel) -> Bool {
+  a.width is some(a_width)
+    and b.width is some(b_width)
+    and 2 * (a.centre.mhz - b.centre.mhz).abs() >= a_width.mhz + b_width.mhz
+}
+
+spec fn takes_up_spectrum(slot: Slot) -> Bool {
+  slot.width.mhz > 0 and (slot.guard?.mhz else 0) >= 0
 }
 
 proof fn unshared_slots_are_apart(a: Channel, b: Channel, a_slot: Slot, b_slot: Slot) {
   require a.slot() == a_slot, b.slot() == b_slot
-  require is_not_negative(a_slot), is_not_negative(b_slot), not share_spectrum(a_slot, b_slot)
+  require takes_up_spectrum(a_slot), takes_up_spectrum(b_slot), not share_spectrum(a_slot, b_slot)
   claim are_apart(a, b)
 
   spans_overlap_when_slots_do(a_slot, b_slot)
