@@ -1,6 +1,6 @@
 # flexgrid
 
-A Stet package that checks flexible-grid channel plans, in records of your own design. It reports each centre that misses the 6.25 GHz grid anchored at 193.1 THz, each width that isn't a multiple of 12.5 GHz, and each pair of slots that overlap once their guards are added. Every report has the fields' paths and values.
+A Stet package that checks flexible-grid channel plans, in records of your own design. It reports each centre that misses the 6.25 GHz grid anchored at 193.1 THz, each width that isn't a multiple of 12.5 GHz, and each pair of slots that overlap once their guards are added. It also reports a centre or a width that was left at zero. Every report has the fields' paths and values.
 
 Add it to your project with `stet add DIR optics/flexgrid`, where DIR is this folder. Then mark the fields that hold centres, widths and guards, in whole megahertz, and call `check`:
 
@@ -44,6 +44,11 @@ demo/main.stet checks two operators' plans. Build it with `stet build demo/main.
 | `:overlap(first, second)` | The two Slots' guarded intervals share more than a boundary point. |
 | `:no_width(centre)` | No width applies to this centre, so it couldn't be checked for overlaps. |
 | `:negative(field)` | A width or a guard is below zero, which could hide an overlap. |
+| `:zero(field)` | A centre or a width is 0, as a blank cell often becomes, which hides the overlaps that its real value would show. |
+
+An empty list promises that every channel has a centre other than 0 that's on the grid, and a width above 0 that's a whole multiple. No two channels are on the same spectrum, even once their guards are added.
+
+A guard of 0 isn't a problem, and it replaces any guard further out. So load a blank guard as none if the band's guard should apply.
 
 ## How a plan is read
 - **Each centre is a slot.** It takes the width and the guard of the nearest record around it that has one. So a band's guard applies to all its channels, unless a channel has its own. A record that can't hold centres, such as a band's settings, gives its width or guard to the record around it.
@@ -58,12 +63,12 @@ A million slots take under a second, and a field with no marks on it or in it ta
 
 ## What's proved
 `check` first walks your plan to find its marked fields, and then judges them. These are proved of what it returns, for any fields that the walk finds and any values in them:
-- A centre is reported off-grid, and a width as a bad multiple, exactly when the table above says. So are `:no_width` and `:negative`.
+- A centre is reported off-grid, and a width as a bad multiple, exactly when the table above says. So are `:no_width`, `:negative` and `:zero`.
 - Two slots are reported as overlapping exactly when some frequency is strictly inside both of their guarded intervals.
 - Each overlapping pair gets exactly one report, which names first the slot that was found first.
 - No problem of any kind is listed twice, given that the walk finds no path twice.
 - Problems are grouped by kind, and overlaps go up the spectrum by where their lower slot starts.
-- If there are no problems, every centre has a width, and no two channels' widths overlap. A width of 0 overlaps nothing.
+- If there are no problems, every channel has a centre other than 0 and a width above 0, and no two channels are on the same spectrum.
 - No arithmetic overflows, and no index is out of range.
 
 These are proved of the steps that the walk is built from, but not that it takes the right ones:
