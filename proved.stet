@@ -2,7 +2,7 @@
 
 import ./src/findings { Channel, Findings }
 import ./src/problems { Problem, is_report_on }
-import ./src/slots { Slot, share_spectrum, spans_overlap_when_slots_do }
+import ./src/slots { Slot, spans_overlap_when_slots_do }
 
 // If there are no problems, every channel has a centre other than 0 and a width above 0, and no two
 // signals are on the same spectrum. `check` claims the first of the two requirements.
@@ -13,18 +13,22 @@ pub proof fn a_clean_plan_has_no_clash(problems: [Problem], found: Findings) {
     every i in 0..j { are_apart(found.channels[i], found.channels[j]) }
   }
 
-  spec slots = found.slots()
   prove every channel in found.channels { not problems.has(:no_width(channel.centre)) }
   prove every channel in found.channels {
     not problems.has(:zero(channel.centre))
       and (if channel.width is some(width) { not problems.has(:zero(width)) })
   }
 
-  prove every slot in slots { takes_up_spectrum(slot) }
-  prove every j in 0..slots.size {
+  prove every at in 0..found.channels.size {
+    found.slot_at(at) is some(slot) and takes_up_spectrum(slot)
+  }
+
+  prove every j in 0..found.channels.size {
     every i in 0..j { are_apart(found.channels[i], found.channels[j]) }
   } by {
-    unshared_slots_are_apart(found.channels[i], found.channels[j], slots[i], slots[j])
+    if found.slot_at(i) is some(a) and found.slot_at(j) is some(b) {
+      spans_overlap_when_slots_do(a, b)
+    }
   }
 }
 
@@ -40,12 +44,4 @@ spec fn are_apart(a: Channel, b: Channel) -> Bool {
 
 spec fn takes_up_spectrum(slot: Slot) -> Bool {
   slot.width.mhz > 0 and (slot.guard?.mhz else 0) >= 0
-}
-
-proof fn unshared_slots_are_apart(a: Channel, b: Channel, a_slot: Slot, b_slot: Slot) {
-  require a.slot() == a_slot, b.slot() == b_slot
-  require takes_up_spectrum(a_slot), takes_up_spectrum(b_slot), not share_spectrum(a_slot, b_slot)
-  claim are_apart(a, b)
-
-  spans_overlap_when_slots_do(a_slot, b_slot)
 }

@@ -1,17 +1,20 @@
 // What a walk of a plan finds, in a form that doesn't depend on the plan's type.
 
-import ./slots { Field, Slot }
+import ./slots { Field, Slot, Span }
 
 // A centre, with the nearest width and guard around it.
 pub data Channel { centre: Field, width: Field? = none, guard: Field? = none }
 
-pub fn Channel.slot(self) -> Slot? {
-  claim (result is none) == (@width is none)
-  claim if result is some(slot) {
-    slot.centre == @centre and slot.width == @width and slot.guard == @guard
-  }
+// A channel with no width takes up no spectrum.
+pub fn Channel.guarded_span(self) -> Span {
+  width = @width else return Span { low: 0, high: 0 }
+  slots.guarded_span(@centre.mhz, width.mhz, @guard?.mhz else 0)
+}
 
-  Slot { centre: @centre, width: try @width, guard: @guard }
+pub fn Channel.slot(self) -> Slot {
+  proved require @width is not none
+
+  Slot { centre: @centre, width: @width else never, guard: @guard }
 }
 
 // A width or a guard is listed once, however many channels it applies to.
@@ -70,21 +73,16 @@ pub fn Findings.add_guard(edit self, guard: Field, start: Size) {
   }
 }
 
-// Returns the channels that have a width, in order.
-pub fn Findings.slots(self) -> List<Slot> {
-  claim every slot: Slot {
-    result.has(slot)
-      == @channels.has(Channel { centre: slot.centre, width: slot.width, guard: slot.guard })
+// The slot that a report gives for a channel. One that has no width isn't a slot.
+pub spec fn Findings.slot_at(self, at: Int) -> Slot? {
+  channel = try @channels.get(at)
+  Slot { centre: channel.centre, width: try channel.width, guard: channel.guard }
+}
+
+pub spec fn Findings.has_no_slot_twice(self) -> Bool {
+  every j in 0..@channels.size {
+    every i in 0..j { @slot_at(i) is none or @slot_at(i) != @slot_at(j) }
   }
-
-  claim result.map(slot => slot.centre)
-    == @channels.filter(channel => channel.width is not none).map(channel => channel.centre)
-
-  claim if @channels.all(channel => channel.width is not none) {
-    result.size == @channels.size and every i in 0..result.size { @channels[i].slot() == result[i] }
-  }
-
-  @channels.filter_map(channel => channel.slot())
 }
 
 // The number of fields that were found at a path.
@@ -103,7 +101,7 @@ pub proof fn fields_with_their_own_paths_differ(found: Findings) {
   claim found.channels.all_distinct(channel => channel.centre)
   claim (found.widths + found.guards).all_distinct(field => field)
   claim every channel in found.channels { not found.widths.has(channel.centre) }
-  claim found.slots().all_distinct(slot => slot)
+  claim found.has_no_slot_twice()
 
   spec channels = found.channels
   prove every j in 0..channels.size {

@@ -17,11 +17,11 @@ test "a width or a guard goes to the later channels that lack one" {
     (field("band's width"), field("band's guard")),
     (field("own width"), field("own guard")),
   ]
-  expect found.slots().map(slot => slot.centre.path) == ["plain", "special"]
+  expect found.channels[1..].map(channel => channel.slot().centre.path) == ["plain", "special"]
 }
 
 test "a width is kept even if no channel uses it" {
   var found = Findings.new()
   found.add_width(field("spare"), 0)
-  expect found.widths == [field("spare")] and found.slots().is_empty()
+  expect found.widths == [field("spare")] and found.channels.is_empty()
 }

@@ -37,7 +37,7 @@ pub fn problems_in(found: Findings) -> List<Problem> {
     if found.has_no_path_twice() { fields_with_their_own_paths_differ(found) }
   }
 
-  field_problems(found) + overlaps_among(found.slots())
+  field_problems(found) + overlaps_in(found)
 }
 
 fn field_problems(found: Findings) -> List<Problem> {
@@ -68,26 +68,28 @@ fn field_problems(found: Findings) -> List<Problem> {
     + zero_widths.map(width => Problem.zero(width))
 }
 
-fn overlaps_among(slots: [Slot]) -> List<Problem> {
+fn overlaps_in(found: Findings) -> List<Problem> {
   claim every problem in result { problem is :overlap(_, _) }
-  claim reports_only_overlaps(result, slots)
-  claim reports_every_overlap(result, slots)
-  claim reports_no_overlap_twice(result, slots)
-  claim has_one_overlap_for_each_pair(result, slots)
+  claim reports_only_overlaps(result, found)
+  claim reports_every_overlap(result, found)
+  claim reports_no_overlap_twice(result, found)
+  claim has_one_overlap_for_each_pair(result, found)
   claim is_in_order(result)
 
-  spans = slots.map(slot => slot.guarded_span())
-  prove every i in 0..slots.size {
-    every j in 0..slots.size {
-      spans[i].overlaps(spans[j]) == share_spectrum(slots[i], slots[j])
-    }
+  channels = found.channels
+  spans = channels.map(channel => channel.guarded_span())
+  prove every i in 0..channels.size {
+    every j in 0..channels.size { spans[i].overlaps(spans[j]) == clash(found, i, j) }
   } by {
-    spans_overlap_when_slots_do(slots[i], slots[j])
+    if found.slot_at(i) is some(a) and found.slot_at(j) is some(b) {
+      spans_overlap_when_slots_do(a, b)
+    }
   }
 
   pairs = sweep.overlapping_pairs(spans)
-  overlaps = pairs.map(pair => Problem.overlap(slots[pair.first], slots[pair.second]))
-  prove are_the_overlaps_at(pairs, overlaps, slots)
+  overlaps =
+    pairs.map(pair => Problem.overlap(channels[pair.first].slot(), channels[pair.second].slot()))
+  prove are_the_overlaps_at(pairs, overlaps, found)
   overlaps
 }
 
@@ -98,13 +100,10 @@ pub spec fn is_report_on(problems: [Problem], found: Findings) -> Bool {
     and reports_bad_widths(problems, found)
     and reports_unusable_fields(problems, found)
     and reports_zeros(problems, found)
-    and reports_only_overlaps(problems, found.slots())
-    and reports_every_overlap(problems, found.slots())
-    and reports_no_overlap_twice(problems, found.slots())
-    and has_one_overlap_for_each_pair(
-      problems.filter(problem => problem is :overlap(_, _)),
-      found.slots(),
-    )
+    and reports_only_overlaps(problems, found)
+    and reports_every_overlap(problems, found)
+    and reports_no_overlap_twice(problems, found)
+    and has_one_overlap_for_each_pair(problems.filter(problem => problem is :overlap(_, _)), found)
     and is_in_order(problems)
     and (if found.has_no_path_twice() { problems.all_distinct(problem => problem) })
 }
@@ -138,44 +137,57 @@ spec fn reports_zeros(problems: [Problem], found: Findings) -> Bool {
   }
 }
 
-spec fn reports_only_overlaps(problems: [Problem], slots: [Slot]) -> Bool {
+// The channels at these positions have to be reported as overlapping.
+pub spec fn clash(found: Findings, i: Int, j: Int) -> Bool {
+  found.slot_at(i) is some(a) and found.slot_at(j) is some(b) and share_spectrum(a, b)
+}
+
+spec fn is_overlap_of(problem: Problem, found: Findings, i: Int, j: Int) -> Bool {
+  problem is :overlap(a, b) and found.slot_at(i) == a and found.slot_at(j) == b
+}
+
+spec fn reports_only_overlaps(problems: [Problem], found: Findings) -> Bool {
   every problem in problems {
-    if problem is :overlap(a, b) {
-      share_spectrum(a, b) and any j in 0..slots.size { slots[j] == b and slots[..j].has(a) }
+    if problem is :overlap(_, _) {
+      any j in 0..found.channels.size {
+        any i in 0..j { is_overlap_of(problem, found, i, j) and clash(found, i, j) }
+      }
     }
   }
 }
 
-spec fn reports_every_overlap(problems: [Problem], slots: [Slot]) -> Bool {
-  every j in 0..slots.size {
+spec fn reports_every_overlap(problems: [Problem], found: Findings) -> Bool {
+  every j in 0..found.channels.size {
     every i in 0..j {
-      if share_spectrum(slots[i], slots[j]) { problems.has(:overlap(slots[i], slots[j])) }
+      if clash(found, i, j) {
+        any problem in problems { is_overlap_of(problem, found, i, j) }
+      }
     }
   }
 }
 
-// This goes by the slots' positions, so it holds whatever their paths are.
-spec fn has_one_overlap_for_each_pair(overlaps: [Problem], slots: [Slot]) -> Bool {
-  any pairs: List<Pair> { are_the_overlaps_at(pairs, overlaps, slots) }
+// This goes by the channels' positions, so it holds whatever their paths are.
+spec fn has_one_overlap_for_each_pair(overlaps: [Problem], found: Findings) -> Bool {
+  any pairs: List<Pair> { are_the_overlaps_at(pairs, overlaps, found) }
 }
 
-spec fn are_the_overlaps_at(pairs: [Pair], overlaps: [Problem], slots: [Slot]) -> Bool {
+spec fn are_the_overlaps_at(pairs: [Pair], overlaps: [Problem], found: Findings) -> Bool {
   pairs.size == overlaps.size
     and pairs.all_distinct(pair => pair)
     and (every at, pair in pairs {
-      pair.first < pair.second < slots.size
-        and overlaps[at] == :overlap(slots[pair.first], slots[pair.second])
+      pair.first < pair.second < found.channels.size
+        and is_overlap_of(overlaps[at], found, pair.first, pair.second)
     })
-    and (every second in 0..slots.size {
+    and (every second in 0..found.channels.size {
       every first in 0..second {
-        pairs.has(Pair { first, second }) == share_spectrum(slots[first], slots[second])
+        pairs.has(Pair { first, second }) == clash(found, first, second)
       }
     })
 }
 
 // A reader can only tell two slots apart by their paths and values.
-spec fn reports_no_overlap_twice(problems: [Problem], slots: [Slot]) -> Bool {
-  if slots.all_distinct(slot => slot) {
+spec fn reports_no_overlap_twice(problems: [Problem], found: Findings) -> Bool {
+  if found.has_no_slot_twice() {
     every j in 0..problems.size {
       if problems[j] is :overlap(a, b) {
         every i in 0..j {

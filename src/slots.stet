@@ -19,9 +19,13 @@ Slot is Shown {
 // A stretch of spectrum. It's measured in half megahertz, so that an odd width isn't rounded.
 pub data Span { low: i128, high: i128 }
 
+internal fn guarded_span(centre_mhz: Int, width_mhz: Int, guard_mhz: Int) -> Span {
+  reach = i128(width_mhz) + 2 * i128(guard_mhz)
+  Span { low: 2 * i128(centre_mhz) - reach, high: 2 * i128(centre_mhz) + reach }
+}
+
 internal fn Slot.guarded_span(self) -> Span {
-  reach = i128(@width.mhz) + 2 * i128(@guard?.mhz else 0)
-  Span { low: 2 * i128(@centre.mhz) - reach, high: 2 * i128(@centre.mhz) + reach }
+  guarded_span(@centre.mhz, @width.mhz, @guard?.mhz else 0)
 }
 
 // Says whether a frequency is in a slot's guarded interval, and not just on its boundary. It's
