@@ -5,12 +5,15 @@ import ./src/problems { Problem, is_report_on }
 import ./src/slots { Slot, spans_overlap_when_slots_do }
 
 // If there are no problems, every channel has a centre other than 0 and a width above 0, and no two
-// signals are on the same spectrum. `check` claims the first of the two requirements.
+// signals are on the same spectrum unless they're apart. `check` claims the first of the two
+// requirements.
 pub proof fn a_clean_plan_has_no_clash(problems: [Problem], found: Findings) {
   require is_report_on(problems, found), problems.is_empty()
   claim every channel in found.channels { is_filled_in(channel) }
   claim every j in 0..found.channels.size {
-    every i in 0..j { are_apart(found.channels[i], found.channels[j]) }
+    every i in 0..j {
+      found.are_apart(i, j) or keep_clear(found.channels[i], found.channels[j])
+    }
   }
 
   prove every channel in found.channels { not problems.has(:no_width(channel.centre)) }
@@ -24,7 +27,9 @@ pub proof fn a_clean_plan_has_no_clash(problems: [Problem], found: Findings) {
   }
 
   prove every j in 0..found.channels.size {
-    every i in 0..j { are_apart(found.channels[i], found.channels[j]) }
+    every i in 0..j {
+      found.are_apart(i, j) or keep_clear(found.channels[i], found.channels[j])
+    }
   } by {
     if found.slot_at(i) is some(a) and found.slot_at(j) is some(b) {
       spans_overlap_when_slots_do(a, b)
@@ -36,7 +41,7 @@ spec fn is_filled_in(channel: Channel) -> Bool {
   channel.centre.mhz != 0 and channel.width is some(width) and width.mhz > 0
 }
 
-spec fn are_apart(a: Channel, b: Channel) -> Bool {
+spec fn keep_clear(a: Channel, b: Channel) -> Bool {
   a.width is some(a_width)
     and b.width is some(b_width)
     and 2 * (a.centre.mhz - b.centre.mhz).abs() >= a_width.mhz + b_width.mhz

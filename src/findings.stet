@@ -17,11 +17,18 @@ pub fn Channel.slot(self) -> Slot {
   Slot { centre: @centre, width: @width else never, guard: @guard }
 }
 
+// The positions of some channels that were found one after another, as those in a record are.
+pub data Run { start: Size, end: Size }
+
+pub fn Run.has(self, at: Int) -> Bool { @start <= at < @end }
+
 // A width or a guard is listed once, however many channels it applies to.
 pub type Findings {
   pub readonly channels: List<Channel> = [],
   pub readonly widths: List<Field> = [],
   pub readonly guards: List<Field> = [],
+  // The channels in each fibre. A fibre comes after those inside it.
+  pub readonly fibres: List<Run> = [],
 }
   // No slot is sized by a field that goes unchecked.
   claim every channel in @channels {
@@ -29,15 +36,18 @@ pub type Findings {
       and (if channel.guard is some(guard) { @guards.has(guard) })
   }
 
+  claim every fibre in @fibres { fibre.end <= @channels.size }
+
 pub fn Findings.new() -> Findings {
   claim result.channels.is_empty() and result.widths.is_empty() and result.guards.is_empty()
+  claim result.fibres.is_empty()
 
   Findings {}
 }
 
 pub fn Findings.add_centre(edit self, take centre: Field) {
   claim @channels == old @channels + [Channel { centre: old centre, width: none, guard: none }]
-  claim @widths == old @widths and @guards == old @guards
+  claim identical(self, Findings { ..old self, channels: @channels })
 
   @channels.push(Channel { centre })
 }
@@ -46,6 +56,7 @@ pub fn Findings.add_centre(edit self, take centre: Field) {
 // a record's width as it leaves that record, so the nearest one wins.
 pub fn Findings.add_width(edit self, width: Field, start: Size) {
   claim @widths == old @widths + [width] and @guards == old @guards
+  claim @fibres == old @fibres
   claim @channels.size == old @channels.size
   claim every at, before in old @channels {
     @channels[at]
@@ -61,6 +72,7 @@ pub fn Findings.add_width(edit self, width: Field, start: Size) {
 // Does for a guard what `add_width` does for a width.
 pub fn Findings.add_guard(edit self, guard: Field, start: Size) {
   claim @guards == old @guards + [guard] and @widths == old @widths
+  claim @fibres == old @fibres
   claim @channels.size == old @channels.size
   claim every at, before in old @channels {
     @channels[at]
@@ -71,6 +83,24 @@ pub fn Findings.add_guard(edit self, guard: Field, start: Size) {
   for at in start..@channels.size {
     if @channels[at].guard is none { @channels[at].guard = guard }
   }
+}
+
+// Puts the channels from position `start` on in a fibre of their own.
+pub fn Findings.add_fibre(edit self, start: Size) {
+  claim @fibres == old @fibres + [Run { start, end: @channels.size }]
+  claim identical(self, Findings { ..old self, fibres: @fibres })
+
+  @fibres.push(Run { start, end: @channels.size })
+}
+
+// Says whether the channels at two positions may use the same spectrum.
+pub spec fn Findings.are_apart(self, a: Int, b: Int) -> Bool {
+  (any fibre in @fibres {
+    fibre.start <= a < fibre.end and not fibre.start <= b < fibre.end
+  })
+    and (any fibre in @fibres {
+      fibre.start <= b < fibre.end and not fibre.start <= a < fibre.end
+    })
 }
 
 // The slot that a report gives for a channel. One that has no width isn't a slot.

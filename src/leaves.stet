@@ -35,7 +35,7 @@ every Markable is Plan {
       some(:centre) => found.add_centre(Field { path, mhz: @mhz() })
       some(:width) => return Sizing { width: Field { path, mhz: @mhz() } }
       some(:guard) => return Sizing { guard: Field { path, mhz: @mhz() } }
-      none => {}
+      some(:fibres) | none => {}
     }
 
     Sizing {}

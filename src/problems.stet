@@ -2,6 +2,7 @@
 
 import ./findings { Findings, fields_with_their_own_paths_differ }
 import ./grid
+import ./places { places_in }
 import ./slots { Field, Slot, share_spectrum, spans_overlap_when_slots_do }
 import ./sweep { Pair }
 
@@ -10,7 +11,8 @@ pub type Problem =
   | off_grid(centre: Field)
   // The width isn't a whole multiple of 12.5 GHz.
   | bad_width(width: Field)
-  // The slots' guarded intervals share more than a boundary point. `first` comes first in the plan.
+  // The slots aren't apart, and their guarded intervals share more than a boundary point. `first`
+  // comes first in the plan.
   | overlap(first: Slot, second: Slot)
   // No width applies to the centre, so it can't be checked for overlaps.
   | no_width(centre: Field)
@@ -79,14 +81,19 @@ fn overlaps_in(found: Findings) -> List<Problem> {
   channels = found.channels
   spans = channels.map(channel => channel.guarded_span())
   prove every i in 0..channels.size {
-    every j in 0..channels.size { spans[i].overlaps(spans[j]) == clash(found, i, j) }
+    every j in 0..channels.size { spans[i].overlaps(spans[j]) == meet(found, i, j) }
   } by {
     if found.slot_at(i) is some(a) and found.slot_at(j) is some(b) {
       spans_overlap_when_slots_do(a, b)
     }
   }
 
-  pairs = sweep.overlapping_pairs(spans)
+  var pairs = sweep.overlapping_pairs(spans)
+  if not found.fibres.is_empty() {
+    places = places_in(found)
+    pairs.retain(pair => not places[pair.first].is_apart_from(places[pair.second]))
+  }
+
   overlaps =
     pairs.map(pair => Problem.overlap(channels[pair.first].slot(), channels[pair.second].slot()))
   prove are_the_overlaps_at(pairs, overlaps, found)
@@ -139,6 +146,10 @@ spec fn reports_zeros(problems: [Problem], found: Findings) -> Bool {
 
 // The channels at these positions have to be reported as overlapping.
 pub spec fn clash(found: Findings, i: Int, j: Int) -> Bool {
+  meet(found, i, j) and not found.are_apart(i, j)
+}
+
+spec fn meet(found: Findings, i: Int, j: Int) -> Bool {
   found.slot_at(i) is some(a) and found.slot_at(j) is some(b) and share_spectrum(a, b)
 }
 

@@ -55,20 +55,14 @@ fn vet_key<K: Plan>() {
 fn vet_part<F: Plan>(name: Str, place: Place, mark: Mark?, edit offered: Set<Mark>) {
   var contents = contents_of<F>()
   if mark is some(own) {
-    if not contents.is_integer {
-      fail refusal(
-        name,
-        place,
-        "is marked as a {own}, so it has to hold whole megahertz, in an Int, i32, u32, i16 or u16.",
-      )
-    }
-
+    if unmet_need(own, contents) is some(need) { fail refusal(name, place, need) }
     contents.marks.add(own)
   }
 
   // A part that holds centres keeps its widths and guards for those.
   if contents.marks.has(:centre) { return }
   for offer in contents.marks {
+    if offer is :fibres { continue }  // The field that has this mark is refused, by its own name.
     if contents.is_collection {
       fail refusal(
         name,
@@ -83,6 +77,20 @@ fn vet_part<F: Plan>(name: Str, place: Place, mark: Mark?, edit offered: Set<Mar
 
     offered.add(offer)
   }
+}
+
+// Returns what a field with this mark has to hold, if it doesn't.
+fn unmet_need(mark: Mark, contents: Contents) -> Text? {
+  match mark {
+    :centre | :width | :guard => if not contents.is_integer {
+      return "is marked as a {mark}, so it has to hold whole megahertz, in an Int, i32, u32, i16 or u16."
+    }
+    :fibres => if not (contents.is_collection and contents.marks.has(:centre)) {
+      return "is marked as fibres, so it has to be a collection of parts that can hold centres."
+    }
+  }
+
+  none
 }
 
 fn refusal(name: Str, place: Place, reason: Str) -> Refused {

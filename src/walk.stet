@@ -7,8 +7,14 @@ import ./findings { Findings }
 import ./paths { entry_path, item_path, labels_for, part_path, printed }
 import ./slots { Field }
 
-// What a field of a plan holds, in whole megahertz.
-pub type Mark = centre | width | guard
+// What a field of a plan holds.
+pub type Mark =
+  // These three are in whole megahertz.
+  | centre
+  | width
+  | guard
+  // A collection whose items are separate fibres, which may use the same frequencies.
+  | fibres
 
 // A plan, or any part of one. A record marks its fields in a line such as
 // `Channel is Plan { frequency as :centre, slot as :width }`.
@@ -178,7 +184,7 @@ Array<T: Plan, n> is Plan {
 
 Deque<T: Plan> is Plan {
   fn walk(self, mark: Mark?, path: Str, edit found: Findings) -> Sizing {
-    for at, item in self { _ = item.walk(mark, item_path(path, at), edit found) }
+    for at, item in self { walk_item(item, mark, item_path(path, at), edit found) }
     Sizing {}
   }
 
@@ -197,7 +203,7 @@ Map<K: Plan + Shown + Copy, V: Plan> is Plan {
   fn walk(self, mark: Mark?, path: Str, edit found: Findings) -> Sizing {
     _ = vetted_key<K>
     for at, label in labels_for(@map((key, _) => printed(key))) {
-      _ = @value_at(at).walk(mark, entry_path(path, label), edit found)
+      walk_item(@value_at(at), mark, entry_path(path, label), edit found)
     }
 
     Sizing {}
@@ -207,6 +213,14 @@ Map<K: Plan + Shown + Copy, V: Plan> is Plan {
 }
 
 fn walk_items<T: Plan>(items: [T], mark: Mark?, path: Str, edit found: Findings) -> Sizing {
-  for at, item in items { _ = item.walk(mark, item_path(path, at), edit found) }
+  for at, item in items { walk_item(item, mark, item_path(path, at), edit found) }
   Sizing {}
+}
+
+// `mark` is the collection's. `fibres` stops here, so that it isn't for an inner collection too.
+fn walk_item<T: Plan>(item: T, mark: Mark?, path: Str, edit found: Findings) {
+  start = found.channels.size
+  is_fibre = mark is :fibres
+  _ = item.walk(if is_fibre { none } else { mark }, path, edit found)
+  if is_fibre { found.add_fibre(start) }
 }

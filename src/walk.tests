@@ -221,3 +221,18 @@ test "a variant that contains itself can give one width at most" {
     == "`Fork.forks` is a collection of widths with no centres, so it's unclear which applies."
   expect variant_refusal<Nest>() == "accepted"
 }
+
+data Cable<T> { value: T }
+Cable<T: Plan> is Plan { value as :fibres }
+
+test "only a collection of parts that can hold centres can be fibres" {
+  reason = "`Cable.value` is marked as fibres, so it has to be a collection of parts that can hold centres."
+  expect record_refusal<Cable<Tone>>() == reason
+  expect record_refusal<Cable<Box<Record<List<Tone>>>?>>() == reason
+  expect record_refusal<Cable<(Tone, Tone)>>() == reason
+  expect record_refusal<Cable<Int>>() == reason
+  expect record_refusal<Cable<List<Text>>>() == reason
+  expect record_refusal<Cable<List<Int>>>() == reason
+  expect record_refusal<Cable<List<Filter>>>() == reason
+  expect record_refusal<Cable<Distinct<Map<Text, List<Tone?>>>?>>() == "accepted"
+}

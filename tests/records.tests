@@ -79,7 +79,7 @@ test "the nearest guard applies, and never a neighbouring band's" {
   expect check(node).map(guards_of) == [(nodes, bands), (bands, own), (nodes, own)]
 }
 
-test "slots on different degrees are compared, unless each degree is checked by itself" {
+test "slots on unmarked degrees are compared, unless each degree is checked by itself" {
   degree = Degree { bands: [Band { channels: [Channel { centre: 193_100_000 }] }] }
   node = Node { degrees: [degree, degree] }
   expect check(node).size == 1
