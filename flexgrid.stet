@@ -18,6 +18,7 @@ pub trait Plan = walk.Plan
 pub type Mark = walk.Mark
 pub type Problem = problems.Problem
 pub type Field = slots.Field
+pub type Link = slots.Link
 pub type Slot = slots.Slot
 
 // Returns everything that's wrong with a plan, or an empty list. All of its slots are compared with

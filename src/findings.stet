@@ -1,6 +1,6 @@
 // What a walk of a plan finds, in a form that doesn't depend on the plan's type.
 
-import ./slots { Field, Slot, Span }
+import ./slots { Field, Link, Slot, Span }
 
 // A centre, with the nearest width and guard around it.
 pub data Channel { centre: Field, width: Field? = none, guard: Field? = none }
@@ -29,6 +29,8 @@ pub type Findings {
   pub readonly guards: List<Field> = [],
   // The channels in each fibre. A fibre comes after those inside it.
   pub readonly fibres: List<Run> = [],
+  // These are in the plan's order.
+  pub readonly links: List<Link> = [],
 }
   // No slot is sized by a field that goes unchecked.
   claim every channel in @channels {
@@ -40,7 +42,7 @@ pub type Findings {
 
 pub fn Findings.new() -> Findings {
   claim result.channels.is_empty() and result.widths.is_empty() and result.guards.is_empty()
-  claim result.fibres.is_empty()
+  claim result.fibres.is_empty() and result.links.is_empty()
 
   Findings {}
 }
@@ -56,7 +58,7 @@ pub fn Findings.add_centre(edit self, take centre: Field) {
 // a record's width as it leaves that record, so the nearest one wins.
 pub fn Findings.add_width(edit self, width: Field, start: Size) {
   claim @widths == old @widths + [width] and @guards == old @guards
-  claim @fibres == old @fibres
+  claim @fibres == old @fibres and @links == old @links
   claim @channels.size == old @channels.size
   claim every at, before in old @channels {
     @channels[at]
@@ -72,7 +74,7 @@ pub fn Findings.add_width(edit self, width: Field, start: Size) {
 // Does for a guard what `add_width` does for a width.
 pub fn Findings.add_guard(edit self, guard: Field, start: Size) {
   claim @guards == old @guards + [guard] and @widths == old @widths
-  claim @fibres == old @fibres
+  claim @fibres == old @fibres and @links == old @links
   claim @channels.size == old @channels.size
   claim every at, before in old @channels {
     @channels[at]
@@ -91,6 +93,13 @@ pub fn Findings.add_fibre(edit self, start: Size) {
   claim identical(self, Findings { ..old self, fibres: @fibres })
 
   @fibres.push(Run { start, end: @channels.size })
+}
+
+pub fn Findings.add_link(edit self, take link: Link) {
+  claim @links == old @links + [old link]
+  claim identical(self, Findings { ..old self, links: @links })
+
+  @links.push(link)
 }
 
 // Says whether the channels at two positions may use the same spectrum.
@@ -120,6 +129,7 @@ pub spec fn Findings.count_at(self, path: Str) -> Int {
   @channels.count(channel => channel.centre.path == path)
     + @widths.count(width => width.path == path)
     + @guards.count(guard => guard.path == path)
+    + @links.count(link => link.path == path)
 }
 
 pub spec fn Findings.has_no_path_twice(self) -> Bool {
@@ -132,6 +142,7 @@ pub proof fn fields_with_their_own_paths_differ(found: Findings) {
   claim (found.widths + found.guards).all_distinct(field => field)
   claim every channel in found.channels { not found.widths.has(channel.centre) }
   claim found.has_no_slot_twice()
+  claim found.links.all_distinct(link => link)
 
   spec channels = found.channels
   prove every j in 0..channels.size {

@@ -5,8 +5,8 @@
 
 part of walk
 
-// An integer that can be marked. The others are too narrow for one step of the grid, or may not fit
-// in an Int.
+// An integer that can hold megahertz, or name a link. The others are too narrow for one step of the
+// grid, or may not fit in an Int.
 trait Markable { mhz(self) -> Int uses nothing }
 
 Int is Markable {
@@ -35,32 +35,66 @@ every Markable is Plan {
       some(:centre) => found.add_centre(Field { path, mhz: @mhz() })
       some(:width) => return Sizing { width: Field { path, mhz: @mhz() } }
       some(:guard) => return Sizing { guard: Field { path, mhz: @mhz() } }
+      some(:link) => found.add_link(Link { path, name: "{@mhz()}" })
       some(:fibres) | none => {}
     }
 
     Sizing {}
   }
 
-  fn survey(edit _seen: Set<Text>) -> Contents { Contents { is_integer: true } }
+  fn survey(edit _seen: Set<Text>) -> Contents { Contents { is_integer: true, is_name: true } }
+}
+
+// A type that can only be marked as a link.
+trait Naming { link_name(self) -> Text uses nothing }
+
+Text is Naming {
+  fn link_name(self) -> Text { self }
+}
+
+Str is Naming {
+  fn link_name(self) -> Text { self }
+}
+
+i8 is Naming {
+  fn link_name(self) -> Text { "{self}" }
+}
+
+u8 is Naming {
+  fn link_name(self) -> Text { "{self}" }
+}
+
+u64 is Naming {
+  fn link_name(self) -> Text { "{self}" }
+}
+
+i128 is Naming {
+  fn link_name(self) -> Text { "{self}" }
+}
+
+every Index is Naming {
+  fn link_name(self) -> Text { "{Int(self)}" }
+}
+
+every Naming is Plan {
+  fn walk(self, mark: Mark?, path: Str, edit found: Findings) -> Sizing {
+    if mark is :link { found.add_link(Link { path, name: @link_name() }) }
+    Sizing {}
+  }
+
+  fn survey(edit _seen: Set<Text>) -> Contents { Contents { is_name: true } }
 }
 
 // A type that can't be marked, and has nothing inside it that can.
 trait Ignored {}
 
-i8 is Ignored
-u8 is Ignored
-u64 is Ignored
-i128 is Ignored
 F32 is Ignored
 F64 is Ignored
 Bool is Ignored
 Char is Ignored
-Text is Ignored
-Str is Ignored
 Moment is Ignored
 Duration is Ignored
 every Decimal is Ignored {}
-every Index is Ignored {}
 
 every Ignored is Plan {
   fn walk(self, _mark: Mark?, _path: Str, edit _found: Findings) -> Sizing { Sizing {} }

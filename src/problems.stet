@@ -3,7 +3,7 @@
 import ./findings { Findings, fields_with_their_own_paths_differ }
 import ./grid
 import ./places { places_in }
-import ./slots { Field, Slot, share_spectrum, spans_overlap_when_slots_do }
+import ./slots { Field, Link, Slot, share_spectrum, spans_overlap_when_slots_do }
 import ./sweep { Pair }
 
 pub type Problem =
@@ -20,6 +20,8 @@ pub type Problem =
   | negative(field: Field)
   // A centre or a width is 0, as a blank cell often becomes. It hides the real value's overlaps.
   | zero(field: Field)
+  // A link's name is empty or all white space, so it names no link.
+  | blank_link(link: Link)
 
 Problem is Shown {
   fn text(self) -> Text {
@@ -30,6 +32,7 @@ Problem is Shown {
       :no_width(centre) => "centre has no width: {centre}"
       :negative(field) => "width or guard is negative: {field}"
       :zero(field) => "centre or width is zero: {field}"
+      :blank_link(link) => "link is blank: {link}"
     }
   }
 }
@@ -48,6 +51,7 @@ fn field_problems(found: Findings) -> List<Problem> {
   claim reports_bad_widths(result, found)
   claim reports_unusable_fields(result, found)
   claim reports_zeros(result, found)
+  claim reports_blank_links(result, found)
   claim is_in_order(result)
   claim if found.has_no_path_twice() { result.all_distinct(problem => problem) } by {
     fields_with_their_own_paths_differ(found)
@@ -60,6 +64,7 @@ fn field_problems(found: Findings) -> List<Problem> {
   negative_guards = found.guards.filter(guard => guard.mhz < 0)
   zero_centres = found.channels.filter(channel => channel.centre.mhz == 0)
   zero_widths = found.widths.filter(width => width.mhz == 0)
+  blank_links = found.links.filter(link => link.name.is_blank())
 
   off_grid.map(channel => Problem.off_grid(channel.centre))
     + bad_widths.map(width => Problem.bad_width(width))
@@ -68,6 +73,7 @@ fn field_problems(found: Findings) -> List<Problem> {
     + negative_guards.map(guard => Problem.negative(guard))
     + zero_centres.map(channel => Problem.zero(channel.centre))
     + zero_widths.map(width => Problem.zero(width))
+    + blank_links.map(link => Problem.blank_link(link))
 }
 
 fn overlaps_in(found: Findings) -> List<Problem> {
@@ -107,6 +113,7 @@ pub spec fn is_report_on(problems: [Problem], found: Findings) -> Bool {
     and reports_bad_widths(problems, found)
     and reports_unusable_fields(problems, found)
     and reports_zeros(problems, found)
+    and reports_blank_links(problems, found)
     and reports_only_overlaps(problems, found)
     and reports_every_overlap(problems, found)
     and reports_no_overlap_twice(problems, found)
@@ -141,6 +148,12 @@ spec fn reports_zeros(problems: [Problem], found: Findings) -> Bool {
   every field: Field {
     is_centre = found.channels.any(channel => channel.centre == field)
     problems.has(:zero(field)) == (field.mhz == 0 and (is_centre or found.widths.has(field)))
+  }
+}
+
+spec fn reports_blank_links(problems: [Problem], found: Findings) -> Bool {
+  every link: Link {
+    problems.has(:blank_link(link)) == (found.links.has(link) and link.name.is_blank())
   }
 }
 
@@ -231,7 +244,8 @@ spec fn rank_of(problem: Problem) -> Int {
     :no_width(_) => 3
     :negative(_) => 4
     :zero(_) => 5
-    :overlap(_, _) => 6
+    :blank_link(_) => 6
+    :overlap(_, _) => 7
   }
 }
 

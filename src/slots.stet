@@ -1,10 +1,19 @@
 // Slots, and the spectrum that they occupy.
 
+import ./paths { printed }
+
 // A marked field of a plan, such as `bands[0].channels[2].centre`, and the value that it holds.
 pub data Field { path: Text, mhz: Int }
 
 Field is Shown {
   fn text(self) -> Text { "{@path} = {@mhz} MHz" }
+}
+
+// A field that's marked as a link, and the name that it holds. A number is its digits.
+pub data Link { path: Text, name: Text }
+
+Link is Shown {
+  fn text(self) -> Text { "{@path} = {printed(@name)}" }
 }
 
 // A centre, with the width and the guard that apply to it. The guard is added on each side.

@@ -5,8 +5,10 @@ part of walk
 type Contents {
   // The marks on the fields inside it, at any depth.
   marks: Set<Mark> = Set(),
-  // It's an integer that can be marked, perhaps inside optionals, wrappers or collections.
+  // It's an integer that can hold megahertz, perhaps inside optionals, wrappers or collections.
   is_integer: Bool = false,
+  // In the same way, it's text or a whole number, which can name a link.
+  is_name: Bool = false,
   // It's a collection, perhaps inside optionals or wrappers.
   is_collection: Bool = false,
 }

@@ -62,7 +62,8 @@ fn vet_part<F: Plan>(name: Str, place: Place, mark: Mark?, edit offered: Set<Mar
   // A part that holds centres keeps its widths and guards for those.
   if contents.marks.has(:centre) { return }
   for offer in contents.marks {
-    if offer is :fibres { continue }  // The field that has this mark is refused, by its own name.
+    // Links add up. A field that's marked as fibres and has no centres is refused by its own name.
+    if offer is :link | :fibres { continue }
     if contents.is_collection {
       fail refusal(
         name,
@@ -87,6 +88,9 @@ fn unmet_need(mark: Mark, contents: Contents) -> Text? {
     }
     :fibres => if not (contents.is_collection and contents.marks.has(:centre)) {
       return "is marked as fibres, so it has to be a collection of parts that can hold centres."
+    }
+    :link => if not contents.is_name {
+      return "is marked as a link, so it has to hold text or a whole number, or a collection of them."
     }
   }
 

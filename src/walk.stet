@@ -5,7 +5,7 @@ part leaves, survey, vet
 import type_parts { Array, Optional, Place, Read, Refused, Slice }
 import ./findings { Findings }
 import ./paths { entry_path, item_path, labels_for, part_path, printed }
-import ./slots { Field }
+import ./slots { Field, Link }
 
 // What a field of a plan holds.
 pub type Mark =
@@ -15,6 +15,8 @@ pub type Mark =
   | guard
   // A collection whose items are separate fibres, which may use the same frequencies.
   | fibres
+  // The name or number of a link that the record's slots are on, or a collection of them.
+  | link
 
 // A plan, or any part of one. A record marks its fields in a line such as
 // `Channel is Plan { frequency as :centre, slot as :width }`.

@@ -236,3 +236,22 @@ test "only a collection of parts that can hold centres can be fibres" {
   expect record_refusal<Cable<List<Filter>>>() == reason
   expect record_refusal<Cable<Distinct<Map<Text, List<Tone?>>>?>>() == "accepted"
 }
+
+type Usd = Decimal(2)
+
+data Label<T> { value: T }
+Label<T: Plan> is Plan { value as :link }
+
+test "only text or whole numbers can be links" {
+  reason = "`Label.value` is marked as a link, so it has to hold text or a whole number, or a collection of them."
+  expect record_refusal<Label<Bool>>() == reason
+  expect record_refusal<Label<F64>>() == reason
+  expect record_refusal<Label<Char>>() == reason
+  expect record_refusal<Label<Usd>>() == reason
+  expect record_refusal<Label<Tone>>() == reason
+  expect record_refusal<Label<(Text, Text)>>() == reason
+  expect record_refusal<Label<Case<Text>>>() == reason
+  expect record_refusal<Label<List<Record<Text>>>>() == reason
+  expect record_refusal<Label<Map<Text, Bool>>>() == reason
+  expect record_refusal<Label<Box<Map<Bool, List<Text?>>>>>() == "accepted"
+}

@@ -1,0 +1,49 @@
+// Plans with a link whose name was left blank.
+
+import flexgrid { Link, Plan, check }
+
+data Service<T> { frequency: Int = 193_100_000, slot: Int = 50_000, route: T }
+Service<T: Plan> is Plan { frequency as :centre, slot as :width, route as :link }
+
+fn report_on<T: Plan>(plan: T) -> List<Text> { check(plan).map(problem => "{problem}") }
+
+test "a name that's empty or all white space is reported, with its path and value" {
+  name: Text = each("", " ", " \t\r\n", "\u{a0}", "\u{3000}\u{200b}")
+  expect check(Service { route: ["A-B", name] }) == [:blank_link(Link { path: "route[1]", name })]
+}
+
+test "a blank name is quoted as a map's key is" {
+  expect report_on(Service { route: Map.of_pairs([("\t", "\t"), ("spare", "")]) })
+    == [`link is blank: route["\x09"] = "\x09"`, `link is blank: route["spare"] = ""`]
+}
+
+test "0, a name with spaces around it and an optional that holds nothing aren't blank" {
+  expect check(Service { route: 0 }).is_empty()
+  expect check(Service { route: " A-B " }).is_empty()
+  expect check(Service<Text?> { route: none }).is_empty()
+}
+
+data Span { before: Text = "", services: List<Service<Text>>, after: Text = "", note: Text = "" }
+Span is Plan { before as :link, after as :link }
+
+test "each blank name is reported once, in the plan's order, even if no slot would use it" {
+  expect report_on(Span { services: [] })
+    == [`link is blank: before = ""`, `link is blank: after = ""`]
+
+  services: List<Service<Text>> = [
+    Service { route: "" },
+    Service { frequency: 194_000_000, route: "A-B" },
+  ]
+  expect report_on(Span { services }) == [
+    `link is blank: before = ""`,
+    `link is blank: services[0].route = ""`,
+    `link is blank: after = ""`,
+  ]
+}
+
+test "blank names come between zeros and overlaps" {
+  blank = Service<Text> { route: "" }
+  zero = Service<Text> { frequency: 0, route: "A-B" }
+  expect check([blank, blank, zero]).map(problem => problem.name)
+    == ["zero", "blank_link", "blank_link", "overlap"]
+}
