@@ -11,16 +11,19 @@ pub fn Channel.guarded_span(self) -> Span {
   slots.guarded_span(@centre.mhz, width.mhz, @guard?.mhz else 0)
 }
 
-pub fn Channel.slot(self) -> Slot {
+pub fn Channel.slot(self, take links: List<Text>) -> Slot {
   proved require @width is not none
 
-  Slot { centre: @centre, width: @width else never, guard: @guard }
+  Slot { centre: @centre, width: @width else never, guard: @guard, links }
 }
 
 // The positions of some channels that were found one after another, as those in a record are.
 pub data Run { start: Size, end: Size }
 
 pub fn Run.has(self, at: Int) -> Bool { @start <= at < @end }
+
+// A link, and the channels that it's for. Those are none until the walk leaves their record.
+pub data Mention { link: Link, channels: Run? = none }
 
 // A width or a guard is listed once, however many channels it applies to.
 pub type Findings {
@@ -30,7 +33,7 @@ pub type Findings {
   // The channels in each fibre. A fibre comes after those inside it.
   pub readonly fibres: List<Run> = [],
   // These are in the plan's order.
-  pub readonly links: List<Link> = [],
+  pub readonly mentions: List<Mention> = [],
 }
   // No slot is sized by a field that goes unchecked.
   claim every channel in @channels {
@@ -39,10 +42,13 @@ pub type Findings {
   }
 
   claim every fibre in @fibres { fibre.end <= @channels.size }
+  claim every mention in @mentions {
+    if mention.channels is some(run) { run.end <= @channels.size }
+  }
 
 pub fn Findings.new() -> Findings {
   claim result.channels.is_empty() and result.widths.is_empty() and result.guards.is_empty()
-  claim result.fibres.is_empty() and result.links.is_empty()
+  claim result.fibres.is_empty() and result.mentions.is_empty()
 
   Findings {}
 }
@@ -58,7 +64,7 @@ pub fn Findings.add_centre(edit self, take centre: Field) {
 // a record's width as it leaves that record, so the nearest one wins.
 pub fn Findings.add_width(edit self, width: Field, start: Size) {
   claim @widths == old @widths + [width] and @guards == old @guards
-  claim @fibres == old @fibres and @links == old @links
+  claim @fibres == old @fibres and @mentions == old @mentions
   claim @channels.size == old @channels.size
   claim every at, before in old @channels {
     @channels[at]
@@ -74,7 +80,7 @@ pub fn Findings.add_width(edit self, width: Field, start: Size) {
 // Does for a guard what `add_width` does for a width.
 pub fn Findings.add_guard(edit self, guard: Field, start: Size) {
   claim @guards == old @guards + [guard] and @widths == old @widths
-  claim @fibres == old @fibres and @links == old @links
+  claim @fibres == old @fibres and @mentions == old @mentions
   claim @channels.size == old @channels.size
   claim every at, before in old @channels {
     @channels[at]
@@ -96,26 +102,66 @@ pub fn Findings.add_fibre(edit self, start: Size) {
 }
 
 pub fn Findings.add_link(edit self, take link: Link) {
-  claim @links == old @links + [old link]
-  claim identical(self, Findings { ..old self, links: @links })
+  claim @mentions == old @mentions + [Mention { link: old link, channels: none }]
+  claim identical(self, Findings { ..old self, mentions: @mentions })
 
-  @links.push(link)
+  @mentions.push(Mention { link })
+}
+
+// Gives the links from `first_mention` on to the channels from position `start` on, apart from
+// links that a record further in has kept for its own channels.
+pub fn Findings.apply_links(edit self, first_mention: Size, start: Size) {
+  spec run = Run { start, end: old @channels.size }
+  claim identical(self, Findings { ..old self, mentions: @mentions })
+  claim @mentions.size == old @mentions.size
+  claim every at, before in old @mentions {
+    @mentions[at]
+      == if at < first_mention {
+        before
+      } else {
+        Mention { ..before, channels: before.channels else run }
+      }
+  }
+
+  for at in first_mention..@mentions.size {
+    if @mentions[at].channels is none {
+      @mentions[at].channels = Run { start, end: @channels.size }
+    }
+  }
+}
+
+// The names of the links that the channel at a position is on, in the plan's order.
+pub spec fn Findings.links_at(self, at: Int) -> List<Text> {
+  @mentions.filter(mention => mention.names_a_link_for(at)).map(mention => mention.link.name)
+}
+
+pub spec fn Mention.names_a_link_for(self, at: Int) -> Bool {
+  @channels is some(run) and run.start <= at < run.end and not @link.name.is_blank()
 }
 
 // Says whether the channels at two positions may use the same spectrum.
 pub spec fn Findings.are_apart(self, a: Int, b: Int) -> Bool {
-  (any fibre in @fibres {
-    fibre.start <= a < fibre.end and not fibre.start <= b < fibre.end
-  })
-    and (any fibre in @fibres {
-      fibre.start <= b < fibre.end and not fibre.start <= a < fibre.end
-    })
+  (@has_fibre_without(a, b) and @has_fibre_without(b, a))
+    or (@links_at(a).size > 0
+      and @links_at(b).size > 0
+      and every name in @links_at(a) { not @links_at(b).has(name) })
+}
+
+pub spec fn Findings.has_fibre_without(self, inside: Int, outside: Int) -> Bool {
+  any fibre in @fibres {
+    fibre.start <= inside < fibre.end and not fibre.start <= outside < fibre.end
+  }
 }
 
 // The slot that a report gives for a channel. One that has no width isn't a slot.
 pub spec fn Findings.slot_at(self, at: Int) -> Slot? {
   channel = try @channels.get(at)
-  Slot { centre: channel.centre, width: try channel.width, guard: channel.guard }
+  Slot {
+    centre: channel.centre,
+    width: try channel.width,
+    guard: channel.guard,
+    links: @links_at(at),
+  }
 }
 
 pub spec fn Findings.has_no_slot_twice(self) -> Bool {
@@ -129,7 +175,7 @@ pub spec fn Findings.count_at(self, path: Str) -> Int {
   @channels.count(channel => channel.centre.path == path)
     + @widths.count(width => width.path == path)
     + @guards.count(guard => guard.path == path)
-    + @links.count(link => link.path == path)
+    + @mentions.count(mention => mention.link.path == path)
 }
 
 pub spec fn Findings.has_no_path_twice(self) -> Bool {
@@ -142,7 +188,7 @@ pub proof fn fields_with_their_own_paths_differ(found: Findings) {
   claim (found.widths + found.guards).all_distinct(field => field)
   claim every channel in found.channels { not found.widths.has(channel.centre) }
   claim found.has_no_slot_twice()
-  claim found.links.all_distinct(link => link)
+  claim found.mentions.all_distinct(mention => mention.link)
 
   spec channels = found.channels
   prove every j in 0..channels.size {

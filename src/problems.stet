@@ -2,6 +2,7 @@
 
 import ./findings { Findings, fields_with_their_own_paths_differ }
 import ./grid
+import ./paths { printed }
 import ./places { places_in }
 import ./slots { Field, Link, Slot, share_spectrum, spans_overlap_when_slots_do }
 import ./sweep { Pair }
@@ -28,13 +29,19 @@ Problem is Shown {
     match self {
       :off_grid(centre) => "centre is off the 6.25 GHz grid: {centre}"
       :bad_width(width) => "width isn't a multiple of 12.5 GHz: {width}"
-      :overlap(first, second) => "slots overlap: ({first}) and ({second})"
+      :overlap(first, second) =>
+        "slots overlap: ({first}) and ({second}){ending_for(first, second)}"
       :no_width(centre) => "centre has no width: {centre}"
       :negative(field) => "width or guard is negative: {field}"
       :zero(field) => "centre or width is zero: {field}"
       :blank_link(link) => "link is blank: {link}"
     }
   }
+}
+
+fn ending_for(first: Slot, second: Slot) -> Text {
+  shared = first.links_shared_with(second)
+  if shared.is_empty() { "" } else { " on {shared.map(name => printed(name)).join(", ")}" }
 }
 
 pub fn problems_in(found: Findings) -> List<Problem> {
@@ -64,7 +71,7 @@ fn field_problems(found: Findings) -> List<Problem> {
   negative_guards = found.guards.filter(guard => guard.mhz < 0)
   zero_centres = found.channels.filter(channel => channel.centre.mhz == 0)
   zero_widths = found.widths.filter(width => width.mhz == 0)
-  blank_links = found.links.filter(link => link.name.is_blank())
+  blank_links = found.mentions.filter(mention => mention.link.name.is_blank())
 
   off_grid.map(channel => Problem.off_grid(channel.centre))
     + bad_widths.map(width => Problem.bad_width(width))
@@ -73,7 +80,7 @@ fn field_problems(found: Findings) -> List<Problem> {
     + negative_guards.map(guard => Problem.negative(guard))
     + zero_centres.map(channel => Problem.zero(channel.centre))
     + zero_widths.map(width => Problem.zero(width))
-    + blank_links.map(link => Problem.blank_link(link))
+    + blank_links.map(mention => Problem.blank_link(mention.link))
 }
 
 fn overlaps_in(found: Findings) -> List<Problem> {
@@ -95,15 +102,20 @@ fn overlaps_in(found: Findings) -> List<Problem> {
   }
 
   var pairs = sweep.overlapping_pairs(spans)
-  if not found.fibres.is_empty() {
-    places = places_in(found)
-    pairs.retain(pair => not places[pair.first].is_apart_from(places[pair.second]))
+  if found.fibres.is_empty() and found.mentions.is_empty() {
+    return pairs.map(pair => {
+      Problem.overlap(channels[pair.first].slot([]), channels[pair.second].slot([]))
+    })
   }
 
-  overlaps =
-    pairs.map(pair => Problem.overlap(channels[pair.first].slot(), channels[pair.second].slot()))
-  prove are_the_overlaps_at(pairs, overlaps, found)
-  overlaps
+  places = places_in(found)
+  pairs.retain(pair => not places[pair.first].is_apart_from(places[pair.second]))
+  pairs.map(pair => {
+    Problem.overlap(
+      channels[pair.first].slot(places[pair.first].link_names()),
+      channels[pair.second].slot(places[pair.second].link_names()),
+    )
+  })
 }
 
 // The rules, in the spec's own numbers. They share no arithmetic with the code above.
@@ -153,7 +165,8 @@ spec fn reports_zeros(problems: [Problem], found: Findings) -> Bool {
 
 spec fn reports_blank_links(problems: [Problem], found: Findings) -> Bool {
   every link: Link {
-    problems.has(:blank_link(link)) == (found.links.has(link) and link.name.is_blank())
+    problems.has(:blank_link(link))
+      == (found.mentions.any(mention => mention.link == link) and link.name.is_blank())
   }
 }
 

@@ -17,7 +17,20 @@ Link is Shown {
 }
 
 // A centre, with the width and the guard that apply to it. The guard is added on each side.
-pub data Slot { centre: Field, width: Field, guard: Field? }
+// `links` names the links that it's on, as they're written in the plan, so a name may repeat.
+pub data Slot { centre: Field, width: Field, guard: Field?, links: List<Text> = [] }
+
+// Returns each link that both slots are on once, in the order of this slot's links.
+pub fn Slot.links_shared_with(self, other: Slot) -> List<Text> {
+  claim every name: Text {
+    result.has(name) == (@links.has(name) and other.links.has(name))
+  }
+
+  claim result.all_distinct(name => name)
+
+  others = Set.of(other.links)
+  Set.of(@links.filter(name => others.has(name))).keys()
+}
 
 Slot is Shown {
   fn text(self) -> Text {

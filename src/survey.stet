@@ -27,3 +27,4 @@ fn contents_of<T: Plan>() -> Contents {
 
 const holds_marks<T: Plan>: Bool = not contents_of<T>().marks.is_empty()
 const holds_centres<T: Plan>: Bool = contents_of<T>().marks.has(:centre)
+const holds_links<T: Plan>: Bool = contents_of<T>().marks.has(:link)

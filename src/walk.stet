@@ -46,13 +46,22 @@ fn Sizing.add(edit self, take other: Sizing) {
   if other.guard is some(guard) { @guard = guard }
 }
 
-// Applies these to the centres inside an Owner, which were found from position `start` on. A type
-// that can't hold centres, such as a band's settings, returns them for its own owner to apply. That
-// goes by the type and not the value, so that an empty band's guard doesn't spread to other bands.
-fn settle<Owner: Plan>(take sizing: Sizing, start: Size, edit found: Findings) -> Sizing {
+// How many channels and links had been found when the walk went into a record or a variant.
+type Start { channel: Size, mention: Size }
+
+fn start_in(found: Findings) -> Start {
+  Start { channel: found.channels.size, mention: found.mentions.size }
+}
+
+// Applies these, and the links that were found since `start`, to the centres inside an Owner. A
+// type that can't hold centres, such as a band's settings, leaves them for its own owner to apply.
+// That goes by the type and not the value, so that an empty band's guard doesn't spread to other
+// bands.
+fn settle<Owner: Plan>(take sizing: Sizing, start: Start, edit found: Findings) -> Sizing {
   if not holds_centres<Owner> { return sizing }
-  if sizing.width is some(width) { found.add_width(width, start) }
-  if sizing.guard is some(guard) { found.add_guard(guard, start) }
+  if holds_links<Owner> { found.apply_links(start.mention, start.channel) }
+  if sizing.width is some(width) { found.add_width(width, start.channel) }
+  if sizing.guard is some(guard) { found.add_guard(guard, start.channel) }
   Sizing {}
 }
 
@@ -69,7 +78,7 @@ pub fn findings_of<T: Plan>(plan: T) -> Findings {
 every record of Plan is Plan {
   fn walk(self, _mark: Mark?, path: Str, edit found: Findings) -> Sizing {
     _ = vetted_record<Self>
-    start = found.channels.size
+    start = start_in(found)
     var sizing = Sizing {}
     for part<F> in Self {
       if needs_walk<F>(part.note) {
@@ -92,7 +101,7 @@ every record of Plan is Plan {
 every variant of Plan is Plan {
   fn walk(self, _mark: Mark?, path: Str, edit found: Findings) -> Sizing {
     _ = vetted_variant<Self>
-    start = found.channels.size
+    start = start_in(found)
     var sizing = Sizing {}
     match self {
       for case(values) => {
