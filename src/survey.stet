@@ -11,13 +11,18 @@ type Contents {
   is_name: Bool = false,
   // It's a collection, perhaps inside optionals or wrappers.
   is_collection: Bool = false,
+  // The first field inside it that's marked as a link or as fibres, for a refusal to name.
+  reuse_field: Text? = none,
 }
 
 fn Contents.collected(take self) -> Contents { Contents { ..self, is_collection: true } }
 
-fn Contents.add_part(edit self, part: Contents, mark: Mark?) {
+fn Contents.add_part(edit self, part: Contents, name: Str, mark: Mark?) {
   @marks.add_all(part.marks)
   if mark is some(own) { @marks.add(own) }
+  if @reuse_field is none {
+    @reuse_field = if mark is :link | :fibres { copy name } else { part.reuse_field }
+  }
 }
 
 fn contents_of<T: Plan>() -> Contents {

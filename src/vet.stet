@@ -10,9 +10,10 @@ const vetted_key<K: Plan>: () = vet_key<K>()
 
 // Otherwise a plan whose marks were forgotten would always be clean.
 fn vet_plan<T: Plan>() {
-  if not contents_of<T>().marks.has(:centre) {
+  contents = contents_of<T>()
+  if not contents.marks.has(:centre) {
     fail Refused {
-      message: "The plan has no centres. Mark one, as in `Channel is Plan \{ frequency as :centre }`.",
+      message: "The plan has no centres. Mark one, as in `Channel is Plan \{ frequency as :centre }`.{stranded_in(contents)}",
     }
   }
 }
@@ -34,19 +35,34 @@ fn vet_variant<V: Plan + variant of Plan>() {
     var offered = Set<Mark>(), contents = Contents {}
     for part<F> in case {
       vet_part<F>(name, case.place, case.note, edit offered)
-      contents.add_part(contents_of<F>(), case.note)
+      contents.add_part(contents_of<F>(), name, case.note)
     }
 
-    if holds_centres<V> and not contents.marks.has(:centre) and not offered.is_empty() {
-      fail refusal(name, case.place, "has a width or a guard, but the centres are in other cases.")
+    if holds_centres<V> and not contents.marks.has(:centre) {
+      if not offered.is_empty() {
+        fail refusal(
+          name,
+          case.place,
+          "has a width or a guard, but the centres are in other cases.",
+        )
+      }
+
+      if contents.marks.has(:link) {
+        fail refusal(
+          name,
+          case.place,
+          "has a link, but the centres are in other cases.{stranded_in(contents)}",
+        )
+      }
     }
   }
 }
 
 fn vet_key<K: Plan>() {
-  if not contents_of<K>().marks.is_empty() {
+  contents = contents_of<K>()
+  if not contents.marks.is_empty() {
     fail Refused {
-      message: "A Map's keys aren't checked, so they can't have marked fields. Use a List.",
+      message: "A Map's keys aren't checked, so they can't have marked fields. Use a List.{stranded_in(contents)}",
     }
   }
 }
@@ -95,6 +111,11 @@ fn unmet_need(mark: Mark, contents: Contents) -> Text? {
   }
 
   none
+}
+
+// Ends a refusal of a whole type by naming the link or the fibres in it, if it has any.
+fn stranded_in(contents: Contents) -> Text {
+  contents.reuse_field.map(name => " The mark on `{name}` would apply to no centre.") else ""
 }
 
 fn refusal(name: Str, place: Place, reason: Str) -> Refused {

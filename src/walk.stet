@@ -93,7 +93,11 @@ every record of Plan is Plan {
     var contents = Contents {}
     if seen.has(Self.facts.full_name) { return contents }
     seen.add(Self.facts.full_name)
-    for part<F> in Self { contents.add_part(F.survey(edit seen), part.note) }
+    for part<F> in Self {
+      name = part_path(Self.facts.name, part.name, part.index)
+      contents.add_part(F.survey(edit seen), name, part.note)
+    }
+
     contents
   }
 }
@@ -129,7 +133,8 @@ every variant of Plan is Plan {
     if seen.has(Self.facts.full_name) { return contents }
     seen.add(Self.facts.full_name)
     for case in Self {
-      for part<F> in case { contents.add_part(F.survey(edit seen), case.note) }
+      name = "{Self.facts.name}.{case.name}"
+      for part<F> in case { contents.add_part(F.survey(edit seen), name, case.note) }
     }
 
     contents

@@ -255,3 +255,42 @@ test "only text or whole numbers can be links" {
   expect record_refusal<Label<Map<Text, Bool>>>() == reason
   expect record_refusal<Label<Box<Map<Bool, List<Text?>>>>>() == "accepted"
 }
+
+type Leg = lit(Tone) | dark(Text)
+Leg is Plan { dark as :link }
+
+type Section = lit(Tone) | hops(List<Label<Text>>)
+type Routing = direct(Label<Text>) | hops(List<Label<Text>>, Label<Int>)
+
+fn plan_refusal<T: Plan>() -> Text {
+  vet_plan<T>() catch e { return e.message }
+  "accepted"
+}
+
+fn key_refusal<K: Plan>() -> Text {
+  vet_key<K>() catch e { return e.message }
+  "accepted"
+}
+
+test "a link or fibres that could apply to no centre are refused by name" {
+  stranded = "The mark on `Label.value` would apply to no centre."
+  expect variant_refusal<Leg>()
+    == "`Leg.dark` has a link, but the centres are in other cases. The mark on `Leg.dark` would apply to no centre."
+  expect variant_refusal<Section>()
+    == "`Section.hops` has a link, but the centres are in other cases. {stranded}"
+  expect plan_refusal<List<Record<Label<Text>>>>().ends_with(stranded)
+  expect key_refusal<(Int, Label<Text>)>().ends_with(stranded)
+  expect plan_refusal<Cable<List<Text>>>().contains("`Cable.value`")
+  expect key_refusal<Cable<List<Tone>>>().contains("`Cable.value`")
+}
+
+test "any number of links can be given to the record around them, from any kind of type" {
+  expect marks_around<Label<Text>>().all(marks => marks.keys() == [:link])
+  verdicts = verdicts_on<Routing>() + verdicts_on_collections_of<(Label<Text>, Label<Int>)>()
+  expect (verdicts + [variant_refusal<Routing>()]).all(text => text == "accepted")
+}
+
+test "a link doesn't let a collection hold widths apart from their centres" {
+  expect verdicts_on_collections_of<(Label<Text>, Filter)>()
+    .all(text => text.contains("collection of widths"))
+}

@@ -66,3 +66,28 @@ refused '`Card.spare` is a second guard' 'data Card { guard: Int, spare: Int }
 Card is Plan { guard as :guard, spare as :guard }
 type Slot = empty | full(Box<Card>?)
 data Shelf { slots: Map<Text, Deque<(Tone, Slot)>> }'
+
+refused '`Shelf.lit` is marked as a link' 'data Shelf { tone: Tone, lit: Bool }
+Shelf is Plan { lit as :link }'
+
+refused '`Shelf.tone` is marked as a link' 'data Shelf { tone: Tone }
+Shelf is Plan { tone as :link }'
+
+refused '`Shelf.degree` is marked as fibres' 'data Degree { tones: List<Tone> }
+data Shelf { degree: Degree }
+Shelf is Plan { degree as :fibres }'
+
+refused '`Shelf.names` is marked as fibres' 'data Shelf { tone: Tone, names: List<Text> }
+Shelf is Plan { names as :fibres }'
+
+hop='data Hop { name: Text }
+Hop is Plan { name as :link }'
+
+refused '`Hop.name` would apply to no centre' "$hop
+data Shelf { route: List<Hop> }"
+
+refused '`Hop.name` would apply to no centre' "$hop
+type Shelf = channel(Tone) | hop(Hop)"
+
+refused '`Hop.name` would apply to no centre' "$hop
+data Shelf { tones: Map<Hop, Tone> }"
