@@ -101,16 +101,14 @@ fn overlaps_in(found: Findings) -> List<Problem> {
     }
   }
 
-  var pairs = sweep.overlapping_pairs(spans)
   if found.fibres.is_empty() and found.mentions.is_empty() {
-    return pairs.map(pair => {
+    return sweep.overlapping_pairs(spans).map(pair => {
       Problem.overlap(channels[pair.first].slot([]), channels[pair.second].slot([]))
     })
   }
 
   places = places_in(found)
-  pairs.retain(pair => not places[pair.first].is_apart_from(places[pair.second]))
-  pairs.map(pair => {
+  sweep.clashing_pairs(spans, places).map(pair => {
     Problem.overlap(
       channels[pair.first].slot(places[pair.first].link_names()),
       channels[pair.second].slot(places[pair.second].link_names()),

@@ -28,6 +28,7 @@ pub fn Slot.links_shared_with(self, other: Slot) -> List<Text> {
 
   claim result.all_distinct(name => name)
 
+  if @links.is_empty() { return [] }  // A plan with no links shouldn't pay for the Sets.
   others = Set.of(other.links)
   Set.of(@links.filter(name => others.has(name))).keys()
 }

@@ -1,5 +1,9 @@
 // Finds every overlap among many spans, without comparing every pair.
 
+part grouped_sweep
+
+import ./groups { Group, groups_of, groups_to_look_in }
+import ./places { Place }
 import ./slots { Span }
 
 // The positions of two items in a list.

@@ -1,0 +1,73 @@
+#!/bin/sh
+# Checks large networks that reuse their frequencies, in a project that has added the package. Each
+# takes about a second, and would take many minutes if slots that are apart were compared.
+set -e
+
+package=$PWD
+project=$(mktemp -d)
+trap 'rm -rf "$project"' EXIT
+cd "$project"
+head -n 1 "$package/package.stet" >package.stet
+stet add "$package" optics/flexgrid >/dev/null
+mkdir src
+
+cat >src/main.stet <<'END'
+import optics/flexgrid { Plan, check }
+
+data Service { frequency: Int, slot: Int = 50_000, route: List<Text> = [] }
+Service is Plan { frequency as :centre, slot as :width, route as :link }
+
+data Network { fibres: List<List<Service>> = [], others: List<Service> = [] }
+Network is Plan { fibres as :fibres }
+
+fn frequency(step: Int) -> Int { 191_350_000 + step * 50_000 }
+
+fn route(number: Int) -> List<Text> { List.filled_by(5, hop => "link {5 * number + hop}") }
+
+fn report(name: Str, network: Network) {
+  start = Clock.monotonic()
+  problems = check(network)
+  if Clock.monotonic() - start > 20s { Console.print("too slow") }
+  Console.print("{name}: {problems.size}")
+  for problem in problems {
+    if problem is :overlap(a, b) {
+      Console.print("{a.centre.path} {b.centre.path} {a.links_shared_with(b)}")
+    }
+  }
+}
+
+fn main() {
+  fibres = List.filled(10_000, List.filled_by(96, at => Service { frequency: frequency(at) }))
+  services = List.filled_by(200_000, at => {
+    Service { frequency: frequency(at % 96), route: route(at / 96) }
+  })
+
+  report("fibres", Network { fibres })
+  report("services", Network { others: services })
+
+  // These are outside every fibre and on no link, so nothing sets them apart.
+  loose = List.filled_by(100_000, at => Service { frequency: frequency(96 + at) })
+  report("fibres and loose slots", Network { fibres, others: loose })
+
+  // Every plane uses the same names for its links.
+  planes = List.filled(10_000, services[..20].list())
+  report("planes", Network { fibres: planes })
+
+  stray = Service { frequency: frequency(1), route: ["link 7", "elsewhere", "link 5"] }
+  report("services, loose slots and a stray", Network { others: services + loose + [stray] })
+}
+END
+
+stet build >log 2>&1 || { cat log; exit 1; }
+
+cat >expected <<'END'
+fibres: 0
+services: 0
+fibres and loose slots: 0
+planes: 0
+services, loose slots and a stray: 1
+others[97].frequency others[300000].frequency ["link 5", "link 7"]
+END
+
+timeout 120 tmp/main >reported
+diff expected reported
