@@ -49,7 +49,16 @@ pub fn problems_in(found: Findings) -> List<Problem> {
     if found.has_no_path_twice() { fields_with_their_own_paths_differ(found) }
   }
 
-  field_problems(found) + overlaps_in(found)
+  joined(field_problems(found), overlaps_in(found))
+}
+
+// Keeps the longer list's memory, since either may hold millions of problems.
+fn joined(take front: List<Problem>, take back: List<Problem>) -> List<Problem> {
+  claim result == old front + old back
+
+  if front.size >= back.size { return front + back }
+  back.replace_range(0, 0, front)
+  back
 }
 
 fn field_problems(found: Findings) -> List<Problem> {
