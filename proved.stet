@@ -1,6 +1,6 @@
 // The harm that a clean report has to rule out, stated without the rules that lead to it.
 
-import ./src/findings { Channel, Findings }
+import ./src/findings { Channel, Findings, Run }
 import ./src/problems { Problem, is_report_on }
 import ./src/slots { Slot, spans_overlap_when_slots_do }
 
@@ -35,6 +35,37 @@ pub proof fn a_clean_plan_has_no_clash(problems: [Problem], found: Findings) {
       spans_overlap_when_slots_do(a, b)
     }
   }
+}
+
+// No fibre and no link excuses two signals that would meet in the same glass. That's so if one has
+// neither, or if no fibre divides them and the plan names one link for both, whatever else it
+// names.
+pub proof fn reuse_hides_no_clash(problems: [Problem], found: Findings, i: Size, j: Size) {
+  require is_report_on(problems, found), problems.is_empty()
+  require i < found.channels.size, j < found.channels.size, i != j
+  claim every mention in found.mentions { not mention.link.name.is_blank() }
+  claim if not found.fibres.any(fibre => holds(fibre, i))
+      and not found.mentions.any(mention => holds(mention.channels, i)) {
+    keep_clear(found.channels[i], found.channels[j])
+  }
+
+  claim every a in found.mentions {
+    every b in found.mentions {
+      is_one_link = a.link.name == b.link.name and holds(a.channels, i) and holds(b.channels, j)
+      if is_one_link and found.fibres.all(fibre => holds(fibre, i) == holds(fibre, j)) {
+        keep_clear(found.channels[i], found.channels[j])
+      }
+    }
+  }
+
+  a_clean_plan_has_no_clash(problems, found)
+  prove every mention in found.mentions { not problems.has(:blank_link(mention.link)) }
+  prove found.are_apart(i, j) == found.are_apart(j, i)
+  prove found.are_apart(i, j) or keep_clear(found.channels[i], found.channels[j])
+}
+
+spec fn holds(channels: Run?, at: Int) -> Bool {
+  channels is some(run) and run.start <= at < run.end
 }
 
 spec fn is_filled_in(channel: Channel) -> Bool {

@@ -14,13 +14,13 @@ pub fn Channel.guarded_span(self) -> Span {
 pub fn Channel.slot(self, take links: List<Text>) -> Slot {
   proved require @width is not none
 
-  Slot { centre: @centre, width: @width else never, guard: @guard, links }
+  // This can't happen, but `stet add` doesn't prove a `never` here for a library built on this one.
+  width = @width else panic("a slot has a width")
+  Slot { centre: @centre, width, guard: @guard, links }
 }
 
 // The positions of some channels that were found one after another, as those in a record are.
 pub data Run { start: Size, end: Size }
-
-pub fn Run.has(self, at: Int) -> Bool { @start <= at < @end }
 
 // A link, and the channels that it's for. Those are none until the walk leaves their record.
 pub data Mention { link: Link, channels: Run? = none }
@@ -131,11 +131,13 @@ pub fn Findings.apply_links(edit self, first_mention: Size, start: Size) {
 }
 
 // The names of the links that the channel at a position is on, in the plan's order.
-pub spec fn Findings.links_at(self, at: Int) -> List<Text> {
-  @mentions.filter(mention => mention.names_a_link_for(at)).map(mention => mention.link.name)
+pub spec fn Findings.links_at(self, at: Int) -> List<Text> { links_for(at, @mentions) }
+
+pub spec fn links_for(at: Int, mentions: [Mention]) -> List<Text> {
+  mentions.filter(mention => mention.names_a_link_for(at)).map(mention => mention.link.name)
 }
 
-pub spec fn Mention.names_a_link_for(self, at: Int) -> Bool {
+spec fn Mention.names_a_link_for(self, at: Int) -> Bool {
   @channels is some(run) and run.start <= at < run.end and not @link.name.is_blank()
 }
 
@@ -207,6 +209,14 @@ pub proof fn fields_with_their_own_paths_differ(found: Findings) {
     every i in 0..j { sizes[i] != sizes[j] }
   } by {
     spec path = sizes[j].path
+    prove found.count_at(path) <= 1
+  }
+
+  spec mentions = found.mentions
+  prove every j in 0..mentions.size {
+    every i in 0..j { mentions[i].link != mentions[j].link }
+  } by {
+    spec path = mentions[j].link.path
     prove found.count_at(path) <= 1
   }
 }

@@ -1,60 +1,198 @@
 // The sweep for a plan that has fibres or links. Most of its overlapping spans may be apart, so
 // each span is only swept past the groups that it looks in.
-//
-// A span's rank is its position once they're sorted by their low edges.
 
 part of sweep
+
+// The positions of the spans in each group, from the lowest up.
+type Members = Map<Group, List<Size>>
 
 // Returns the pairs that overlap and aren't apart, in the order of `overlapping_pairs`.
 pub fn clashing_pairs(spans: [Span], places: [Place]) -> List<Pair> {
   proved require places.size == spans.size
+  claim is_each_clash_once(result, spans, places)
+  claim every j in 0..result.size {
+    every i in 0..j { result[i].low_edge(spans) <= result[j].low_edge(spans) }
+  }
 
   order = order_by_low_edge(spans)
-  sorted = order.map(at => spans[at])
-  members = members_by_group(order, places)
-  var pairs = List<Pair>()
-  for rank, at in order {
-    for later in candidates(rank, groups_to_look_in(places[at]), members, sorted) {
-      other = order[later]
-      if spans[at].overlaps(spans[other]) and not places[at].is_apart_from(places[other]) {
-        pairs.push(pair_of(at, other))
+  sorted_spans = order.map(at => spans[at])
+  sorted_places = order.map(at => places[at])
+  ranked = sweep_groups(sorted_spans, sorted_places)
+  pairs = ranked.map(ranks => pair_of(order[ranks.first], order[ranks.second]))
+  prove every j in 0..order.size {
+    every i in 0..j {
+      if clash(order[i], order[j], spans, places) or clash(order[j], order[i], spans, places) {
+        pairs.has(pair_of(order[i], order[j]))
       }
     }
+  } by {
+    prove clash(i, j, sorted_spans, sorted_places)
+    prove ranked.has(Pair { first: i, second: j })
   }
 
   pairs
 }
 
-// Lists the ranks in each group, from the lowest up.
-fn members_by_group(order: [Size], places: [Place]) -> Map<Group, List<Size>> {
-  var members = Map<Group, List<Size>>()
-  for rank, at in order {
-    for group in groups_of(places[at]) {
-      edit ranks = members.get_or_insert(group, [])
-      if ranks.last() != rank { ranks.push(rank) }
+fn sweep_groups(spans: [Span], places: [Place]) -> List<Pair> {
+  proved require places.size == spans.size, go_upward(spans)
+  claim is_each_clash_once(result, spans, places)
+  claim is_sorted_by_first(result)
+
+  members = members_by_group(places)
+  var pairs = List<Pair>()
+  for first in 0..spans.size {
+    invariant has_clashes_before(first, pairs, spans, places) and is_sorted_by_first(pairs)
+
+    pairs += partners_of(first, members, spans, places).map(second => Pair { first, second })
+  }
+
+  pairs
+}
+
+fn members_by_group(places: [Place]) -> Members {
+  claim lists_members_before(places.size, result, places)
+
+  var members = Members()
+  for at, place in places {
+    invariant lists_members_before(at, members, places)
+
+    groups = groups_of(place)
+    for done, group in groups {
+      invariant are_rising_below(at + 1, members)
+      invariant every earlier in 0..at { is_listed_in_its_groups(earlier, members, places) }
+      invariant every joined in groups[..done] { is_listed(at, joined, members) }
+
+      edit positions = members.get_or_insert(group, [])
+      if positions.last() != at { positions.push(at) }
     }
   }
 
   members
 }
 
-// Returns the later ranks in these groups whose spans start before this one ends, in order.
-fn candidates(
-  rank: Size,
-  groups: [Group],
-  members: Map<Group, List<Size>>,
-  spans: [Span],
-) -> List<Size> {
-  var found = List<Size>()
-  for group in groups {
-    ranks = members.get(group) else continue
-    for later in ranks[ranks.partition_point(other => other <= rank)..] {
-      if spans[later].low >= spans[rank].high { break }
-      found.push(later)
+// Returns the later spans that clash with this one, in order.
+fn partners_of(first: Size, members: Members, spans: [Span], places: [Place]) -> List<Size> {
+  proved require first < spans.size, places.size == spans.size, go_upward(spans)
+  proved require lists_members_before(places.size, members, places)
+  claim is_rising(result)
+  claim every second in result {
+    first < second < spans.size and clash(first, second, spans, places)
+  }
+
+  claim every second in first + 1..spans.size {
+    if clash(first, second, spans, places) { result.has(second) }
+  }
+
+  var nearby = List<Size>()
+  groups = groups_to_look_in(places[first])
+  for done, group in groups {
+    invariant every second in nearby { first < second < spans.size }
+    invariant every seen in groups[..done] {
+      every second in first + 1..spans.size {
+        if is_listed(second, seen, members) and spans[second].low < spans[first].high {
+          nearby.has(second)
+        }
+      }
+    }
+
+    if members.get(group) is some(positions) {
+      nearby.extend(starting_inside(first, positions, spans))
     }
   }
 
-  found.sort()
-  found.dedup()
-  found
+  prove every second in first + 1..spans.size {
+    if clash(first, second, spans, places) { nearby.has(second) }
+  } by {
+    spec group = meeting_group(places[first], places[second])
+    prove groups.has(group) and is_listed(second, group, members)
+  }
+
+  spec unsorted = nearby
+  nearby.sort()
+  prove every second in unsorted { nearby.has(second) }
+  nearby.dedup()
+  prove every second in unsorted { nearby.has(second) }
+  prove every second in first + 1..spans.size {
+    if clash(first, second, spans, places) { nearby.has(second) }
+  }
+
+  nearby.filter(second => {
+    spans[first].overlaps(spans[second]) and not places[first].is_apart_from(places[second])
+  })
+}
+
+// Returns those of the positions after `first` whose spans start before its span ends.
+fn starting_inside(first: Size, positions: [Size], spans: [Span]) -> [Size] {
+  from positions
+  proved require first < spans.size, go_upward(spans), is_rising(positions)
+  proved require every at in positions { at < spans.size }
+  claim every at in result { first < at < spans.size }
+  claim every at in positions {
+    if first < at and spans[at].low < spans[first].high { result.has(at) }
+  }
+
+  start = positions.partition_point(at => at <= first)
+  var end = start
+  while end < positions.size and spans[positions[end]].low < spans[first].high { end += 1 }
+  positions[start..end]
+}
+
+// The list has every pair that clashes, once, with its earlier position first, and has no others.
+pub spec fn is_each_clash_once(pairs: [Pair], spans: [Span], places: [Place]) -> Bool {
+  has_clashes_before(spans.size, pairs, spans, places)
+}
+
+spec fn has_clashes_before(end: Int, pairs: [Pair], spans: [Span], places: [Place]) -> Bool {
+  (every pair in pairs {
+    pair.first < end
+      and pair.first < pair.second < spans.size
+      and clash(pair.first, pair.second, spans, places)
+  })
+    and (every second in 0..spans.size {
+      every first in 0..second {
+        if first < end and clash(first, second, spans, places) { pairs.has(Pair { first, second }) }
+      }
+    })
+    and pairs.all_distinct(pair => pair)
+}
+
+pub spec fn clash(i: Int, j: Int, spans: [Span], places: [Place]) -> Bool {
+  0 <= i < spans.size
+    and 0 <= j < spans.size
+    and places.size == spans.size
+    and spans[i].overlaps(spans[j])
+    and not are_apart(places[i], places[j])
+}
+
+spec fn go_upward(spans: [Span]) -> Bool {
+  every j in 0..spans.size {
+    every i in 0..j { spans[i].low <= spans[j].low }
+  }
+}
+
+spec fn is_rising(positions: [Size]) -> Bool {
+  every j in 0..positions.size {
+    every i in 0..j { positions[i] < positions[j] }
+  }
+}
+
+spec fn lists_members_before(end: Int, members: Members, places: [Place]) -> Bool {
+  are_rising_below(end, members)
+    and every at in 0..end { is_listed_in_its_groups(at, members, places) }
+}
+
+spec fn are_rising_below(end: Int, members: Members) -> Bool {
+  every _, positions in members {
+    is_rising(positions) and every at in positions { at < end }
+  }
+}
+
+spec fn is_listed_in_its_groups(at: Int, members: Members, places: [Place]) -> Bool {
+  0 <= at < places.size and every group: Group {
+    if is_in(places[at], group) { is_listed(at, group, members) }
+  }
+}
+
+spec fn is_listed(at: Int, group: Group, members: Members) -> Bool {
+  members.get(group) is some(positions) and any listed in positions { listed == at }
 }

@@ -4,7 +4,7 @@
 // enough that the converse holds too, but only speed depends on that.
 
 import ./findings { Run }
-import ./places { Place }
+import ./places { Place, are_apart }
 
 // The channels that are right in a fibre, or in the fibres inside that. A fibre that's none is the
 // whole plan.
@@ -15,10 +15,18 @@ pub type ByLink = all | on_no_link | on(Str)
 pub data Group { fibre: ByFibre, link: ByLink }
 
 pub fn groups_of(place: Place) -> List<Group> {
+  claim every group: Group {
+    if is_in(place, group) { result.has(group) }
+  }
+
   groups_from(fibre_groups(place), link_groups(place))
 }
 
 pub fn groups_to_look_in(place: Place) -> List<Group> {
+  claim every group: Group {
+    if looks_in(place, group) { result.has(group) }
+  }
+
   groups_from(fibre_groups_to_look_in(place), link_groups_to_look_in(place))
 }
 
@@ -44,10 +52,63 @@ fn link_groups_to_look_in(place: Place) -> List<ByLink> {
 }
 
 fn groups_from(fibres: [ByFibre], links: [ByLink]) -> List<Group> {
+  claim every group: Group {
+    if fibres.has(group.fibre) and links.has(group.link) { result.has(group) }
+  }
+
   var groups = List<Group>()
   for fibre in fibres {
     for link in links { groups.push(Group { fibre, link }) }
   }
 
   groups
+}
+
+pub spec fn is_in(place: Place, group: Group) -> Bool {
+  by_fibre = match group.fibre {
+    :directly_in(fibre) => fibre == place.fibres.first()
+    :deeper_in(none) => place.fibres.size > 0
+    :deeper_in(some(fibre)) => any at in 1..place.fibres.size { place.fibres[at] == fibre }
+  }
+
+  by_link = match group.link {
+    :all => true
+    :on_no_link => place.links.size == 0
+    :on(name) => place.links.has(name)
+  }
+
+  by_fibre and by_link
+}
+
+pub spec fn looks_in(place: Place, group: Group) -> Bool {
+  by_fibre = match group.fibre {
+    :directly_in(none) => true
+    :directly_in(some(fibre)) => place.fibres.has(fibre)
+    :deeper_in(fibre) => fibre == place.fibres.first()
+  }
+
+  by_link = match group.link {
+    :all => place.links.size == 0
+    :on_no_link => place.links.size > 0
+    :on(name) => place.links.has(name)
+  }
+
+  by_fibre and by_link
+}
+
+// A group in which one channel finds another, unless they're apart.
+pub spec fn meeting_group(seeker: Place, sought: Place) -> Group {
+  claim if not are_apart(seeker, sought) { looks_in(seeker, result) and is_in(sought, result) }
+
+  is_within = every fibre in sought.fibres { seeker.fibres.has(fibre) }
+  fibre: ByFibre = if is_within or seeker.fibres.first() == sought.fibres.first() {
+    :directly_in(sought.fibres.first())
+  } else {
+    :deeper_in(seeker.fibres.first())
+  }
+
+  if seeker.links.size == 0 { return Group { fibre, link: :all } }
+  at = seeker.links.find_where(name => sought.links.has(name))
+    else return Group { fibre, link: :on_no_link }
+  Group { fibre, link: :on(seeker.links[at]) }
 }

@@ -3,7 +3,7 @@
 import ./findings { Findings, fields_with_their_own_paths_differ }
 import ./grid
 import ./paths { printed }
-import ./places { places_in }
+import ./places { places_are_apart_when_channels_are, places_in }
 import ./slots { Field, Link, Slot, share_spectrum, spans_overlap_when_slots_do }
 import ./sweep { Pair }
 
@@ -111,18 +111,40 @@ fn overlaps_in(found: Findings) -> List<Problem> {
   }
 
   if found.fibres.is_empty() and found.mentions.is_empty() {
-    return sweep.overlapping_pairs(spans).map(pair => {
+    pairs = sweep.overlapping_pairs(spans)
+    prove every pair in pairs {
+      channels[pair.first].width is not none and channels[pair.second].width is not none
+    }
+
+    overlaps = pairs.map(pair => {
       Problem.overlap(channels[pair.first].slot([]), channels[pair.second].slot([]))
     })
+
+    prove are_the_overlaps_at(pairs, overlaps, found)
+    return overlaps
   }
 
   places = places_in(found)
-  sweep.clashing_pairs(spans, places).map(pair => {
+  prove every i in 0..channels.size {
+    every j in 0..channels.size { sweep.clash(i, j, spans, places) == clash(found, i, j) }
+  } by {
+    places_are_apart_when_channels_are(places[i], places[j], found, i, j)
+  }
+
+  pairs = sweep.clashing_pairs(spans, places)
+  prove every pair in pairs {
+    channels[pair.first].width is not none and channels[pair.second].width is not none
+  }
+
+  overlaps = pairs.map(pair => {
     Problem.overlap(
       channels[pair.first].slot(places[pair.first].link_names()),
       channels[pair.second].slot(places[pair.second].link_names()),
     )
   })
+
+  prove are_the_overlaps_at(pairs, overlaps, found)
+  overlaps
 }
 
 // The rules, in the spec's own numbers. They share no arithmetic with the code above.

@@ -2,8 +2,8 @@
 
 part grouped_sweep
 
-import ./groups { Group, groups_of, groups_to_look_in }
-import ./places { Place }
+import ./groups { Group, groups_of, groups_to_look_in, is_in, meeting_group }
+import ./places { Place, are_apart }
 import ./slots { Span }
 
 // The positions of two items in a list.
