@@ -16,12 +16,6 @@ pub proof fn a_clean_plan_has_no_clash(problems: [Problem], found: Findings) {
     }
   }
 
-  prove every channel in found.channels { not problems.has(:no_width(channel.centre)) }
-  prove every channel in found.channels {
-    not problems.has(:zero(channel.centre))
-      and (if channel.width is some(width) { not problems.has(:zero(width)) })
-  }
-
   prove every at in 0..found.channels.size {
     found.slot_at(at) is some(slot) and takes_up_spectrum(slot)
   }

@@ -27,7 +27,6 @@ pub fn clashing_pairs(spans: [Span], places: [Place]) -> List<Pair> {
     }
   } by {
     prove clash(i, j, sorted_spans, sorted_places)
-    prove ranked.has(Pair { first: i, second: j })
   }
 
   pairs

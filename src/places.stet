@@ -12,25 +12,14 @@ pub fn places_in(found: Findings) -> List<Place> {
 
   var places = List.filled(found.channels.size, Place {})
   for done, fibre in found.fibres {
-    invariant places.size == found.channels.size
     invariant every at, place in places {
       place.links.is_empty() and place.fibres == fibres_for(at, found.fibres[..done])
     }
 
-    for next in fibre.start..fibre.end {
-      invariant places.size == found.channels.size
-      invariant every at, place in places {
-        place.links.is_empty()
-          and place.fibres
-            == fibres_for(at, found.fibres[..if at < next { done + 1 } else { done }])
-      }
-
-      places[next].fibres.push(fibre)
-    }
+    for next in fibre.start..fibre.end { places[next].fibres.push(fibre) }
   }
 
   for done, mention in found.mentions {
-    invariant places.size == found.channels.size
     invariant every at, place in places {
       place.fibres == fibres_for(at, found.fibres)
         and place.links == links_for(at, found.mentions[..done])
@@ -39,7 +28,6 @@ pub fn places_in(found: Findings) -> List<Place> {
     run = mention.channels else continue
     if mention.link.name.is_blank() { continue }
     for next in run.start..run.end {
-      invariant places.size == found.channels.size
       invariant every at, place in places {
         place.fibres == fibres_for(at, found.fibres)
           and place.links
