@@ -1,6 +1,6 @@
 # flexgrid
 
-A Stet package that checks flexible-grid channel plans, in records of your own design. It reports each centre that misses the 6.25 GHz grid anchored at 193.1 THz, each width that isn't a multiple of 12.5 GHz, and each pair of slots that overlap once their guards are added. It also reports a centre or a width that was left at zero. Every report has the fields' paths and values.
+A Stet package that checks flexible-grid channel plans, in records of your own design. It reports each centre that misses the 6.25 GHz grid anchored at 193.1 THz, each width that isn't a multiple of 12.5 GHz, and each pair of slots that overlap once their guards are added. It also reports a centre or a width that was left at zero, and a link whose name was left blank. Separate fibres and links may reuse a frequency, so it can check a whole network. Every report has the fields' paths and values.
 
 Add it to your project with `stet add DIR optics/flexgrid`, where DIR is this folder. Then mark the fields that hold centres, widths and guards, in whole megahertz, and call `check`:
 
@@ -32,55 +32,92 @@ width isn't a multiple of 12.5 GHz: channels[2].slot = 40000 MHz
 slots overlap: (channels[0].frequency = 193100000 MHz, channels[0].slot = 50000 MHz, guard = 6250 MHz) and (channels[1].frequency = 193150000 MHz, channels[1].slot = 50000 MHz, guard = 6250 MHz)
 ```
 
-demo/main.stet checks two operators' plans. Build it with `stet build demo/main.stet -o tmp/demo`, and run `tmp/demo`.
+demo/main.stet checks three operators' plans. Build it with `stet build demo/main.stet -o tmp/demo`, and run `tmp/demo`.
+
+## Reusing a frequency
+Two more marks say which slots are on different glass. `:fibres` goes on a collection whose items are separate fibres, and `:link` on a field that names a link or a route:
+
+```stet
+import optics/flexgrid { Plan, check }
+
+data Service { frequency: Int, slot: Int = 50_000, route: List<Text> }
+Service is Plan { frequency as :centre, slot as :width, route as :link }
+
+data Plane { services: List<Service> }
+
+data Network { planes: List<Plane> }
+Network is Plan { planes as :fibres }
+
+fn main() {
+  first = Service { frequency: 193_100_000, route: ["A-B", "B-C"] }
+  second = Service { frequency: 193_100_000, route: ["C-D"] }
+  third = Service { frequency: 193_100_000, route: ["B-C", "C-E"] }
+  planes: List<Plane> = [Plane { services: [first, second] }, Plane { services: [first, third] }]
+  for problem in check(Network { planes }) { Console.print("{problem}") }
+}
+```
+```text
+slots overlap: (planes[1].services[0].frequency = 193100000 MHz, planes[1].services[0].slot = 50000 MHz) and (planes[1].services[1].frequency = 193100000 MHz, planes[1].services[1].slot = 50000 MHz) on "B-C"
+```
+
+Two slots are **apart** if each is inside a fibre that the other isn't in, or if each is on at least one link and they have no link in common. All other slots are compared. So being outside every fibre, or on no link, never sets a slot apart.
+
+- **`:fibres` goes on** a collection of parts that can hold centres, which may be optional or wrapped. Each item, or each value of a Map, is a fibre. In a collection of collections, that's the outer one's items. Fibres may nest, and widths and guards from further out still apply inside them.
+- **`:link` goes on** text or a whole number, which may be optional or wrapped, or on a collection of them. A slot is on every link that's named by its own record or by any record around it, so a record may have a working route and a protection route. A record that can't hold centres, such as a hop, gives its links to the record around it, even from inside a collection.
+- **A misspelt link can hide an overlap.** Names match only when they're exactly equal, so "A-B", "a-b", "B-A" and "A-B " are four links, and nothing warns you. A link that's missing from a route can hide one too. A number is the same name as its digits, and 0 is an ordinary number, so load a blank number as none.
 
 ## Problems
-`check` returns a `List<Problem>`. A `Field` has a `path` and its `mhz`. A `Slot` has the Fields `centre`, `width` and, if one applies, `guard`. Each field has its own path. If a Map's keys print alike, they get their positions too, as in `ports[#2: shelf 1].frequency`.
+`check` returns a `List<Problem>`. A `Field` has a `path` and its `mhz`. A `Slot` has the Fields `centre`, `width` and, if one applies, `guard`. Its `links` are the names of the links that it's on, as they're written in the plan. A `Link` has a `path` and its `name`. Each field has its own path. If a Map's keys print alike, they get their positions too, as in `ports[#2: shelf 1].frequency`.
 
 | Case | Meaning |
 |-|-|
 | `:off_grid(centre)` | The Field's offset from 193,100,000 MHz isn't divisible by 6,250. |
 | `:bad_width(width)` | The Field isn't divisible by 12,500. |
-| `:overlap(first, second)` | The two Slots' guarded intervals share more than a boundary point. |
+| `:overlap(first, second)` | The two Slots aren't apart, and their guarded intervals share more than a boundary point. `first.links_shared_with(second)` returns the names that the message ends with. |
 | `:no_width(centre)` | No width applies to this centre, so it couldn't be checked for overlaps. |
 | `:negative(field)` | A width or a guard is below zero, which could hide an overlap. |
 | `:zero(field)` | A centre or a width is 0, as a blank cell often becomes, which hides the overlaps that its real value would show. |
+| `:blank_link(link)` | The Link's name is empty or all white space, so it names no link. |
 
-An empty list promises that every channel has a centre other than 0 that's on the grid, and a width above 0 that's a whole multiple. No two channels are on the same spectrum, even once their guards are added.
+An empty list promises that every channel has a centre other than 0 that's on the grid, and a width above 0 that's a whole multiple. No link's name is blank. No two channels are on the same spectrum, even once their guards are added, unless they're apart. That goes by the fibres and links as you wrote them, which it can't check against the real network.
 
 A guard of 0 isn't a problem, and it replaces any guard further out. So load a blank guard as none if the band's guard should apply.
 
 ## How a plan is read
 - **Each centre is a slot.** It takes the width and the guard of the nearest record around it that has one. So a band's guard applies to all its channels, unless a channel has its own. A record that can't hold centres, such as a band's settings, gives its width or guard to the record around it.
 - **A guard is added on each side.** The guarded interval runs from `centre - width / 2 - guard` to `centre + width / 2 + guard`, with no rounding.
-- **All the slots in the value are compared.** If your degrees are separate fibres that may reuse a frequency, call `check` on each degree, as the demo does. A check sees only the value that it's given, so a guard that's kept on the node above isn't added, and nothing warns you. Keep it on the degree or below.
-- **A mark goes on** an Int, i32, u32, i16 or u16, or on a refined, distinct or optional one. A collection of them can be marked `:centre`. A variant's case that holds one can be marked too, as in `Guarding is Plan { custom as :guard }`.
+- **All the slots in the value are compared,** unless fibres or links set them apart.
+- **A centre, a width or a guard is** an Int, i32, u32, i16 or u16, or a refined, distinct or optional one. A collection of them can be marked `:centre`. A variant's case that holds one can be marked too, as in `Guarding is Plan { custom as :guard }`.
 - **The walk goes through** records, tuples, variants, optionals, lists, arrays, Deques, Sets, Maps' values, Boxes and Frozens. A `data` record with no marks needs no line. One with private fields needs `may read` in its line. To leave a field out, write `skip` and its name there.
 
-Your program won't build if the plan's type has no centres, if a mark is on anything else, or if a record has two widths or two guards. Nor will it if a collection holds widths or guards apart from their centres.
+Your program won't build if the plan's type has no centres, if a mark is on anything else, or if a record has two widths or two guards. Nor will it if a collection holds widths or guards apart from their centres, or if a link could apply to no centre, as in a variant's case that has none when others do.
 
-A million slots take under a second, and a field with no marks on it or in it takes no time, however much it holds. Each overlap is listed, and takes about 500 bytes, so 2,000 slots that are all on one frequency need about a gigabyte. Each field has its whole path, so keep long runs of channels in a collection: 30,000 that are each inside the one before take about 12 gigabytes.
+A million slots take under a second. 10,000 fibres of 96 channels take about a second, and so do 200,000 services with five links each. A slot takes time and memory for each link that it's on, times each level of fibres around it. A field with no marks on it or in it takes no time, however much it holds. Each overlap is listed, and takes about 500 bytes, and more if its slots are on links, so 2,000 slots that are all on one frequency need about a gigabyte. Each field has its whole path, so keep long runs of channels in a collection: 30,000 that are each inside the one before take about 12 gigabytes.
 
 ## What's proved
 `check` first walks your plan to find its marked fields, and then judges them. These are proved of what it returns, for any fields that the walk finds and any values in them:
-- A centre is reported off-grid, and a width as a bad multiple, exactly when the table above says. So are `:no_width`, `:negative` and `:zero`.
-- Two slots are reported as overlapping exactly when some frequency is strictly inside both of their guarded intervals.
-- Each overlapping pair gets exactly one report, which names first the slot that was found first.
+- A centre is reported off-grid, and a width as a bad multiple, exactly when the table above says. So are `:no_width`, `:negative`, `:zero` and `:blank_link`.
+- Two slots are reported as overlapping exactly when they aren't apart and some frequency is strictly inside both of their guarded intervals. That takes the walk's word for which centres each fibre holds and each link is for.
+- Each overlapping pair gets exactly one report, however many links it shares, which names first the slot that was found first.
+- A reported slot's `links` are the names that the walk found for it, in the order found, without the blank ones. `links_shared_with` returns just the names that both slots have, once each.
 - No problem of any kind is listed twice, given that the walk finds no path twice.
 - Problems are grouped by kind, and overlaps go up the spectrum by where their lower slot starts.
-- If there are no problems, every channel has a centre other than 0 and a width above 0, and no two channels are on the same spectrum.
+- If there are no problems, every channel has a centre other than 0 and a width above 0, no link's name is blank, and no two channels are on the same spectrum unless they're apart. So a channel with no fibre and no link is clear of every other, and so are two in the same fibres with any link in common.
 - No arithmetic overflows, and no index is out of range.
 
 These are proved of the steps that the walk is built from, but not that it takes the right ones:
 - Steps to different fields of a record, items of a collection or entries of a Map never lead to the same path, however the Map's keys print.
 - A centre that has been given a width or a guard never has it replaced by another.
+- A link that a record has kept for its own centres never spreads to others.
 
 ## What's only tested
 The proofs stop at the walk itself, since one about that would have to be made again for each of your types. So these are only tested:
 - It finds every marked field once, reports it under a path of its own that exists in the value, and chooses the nearest width and guard. Generated plans that nest every kind of type, including their own, are compared with a walk that's written by hand. Their reported paths are also followed through the plan's JSON.
-- The rest of the order of problems. Whole reports on generated plans are compared with a slow model, in order.
+- It puts each centre in the right fibres and on the right links, and names a number by its digits. Generated networks that nest fibres and links are compared with a slow model.
+- The rest of the order of problems, and the order of shared links. Whole reports on generated plans are compared with a slow model, in order.
 - A type whose marks would be ignored or ambiguous is refused. That's tried on a fixed list of types, which has every kind of collection and of owner.
 - Unmarked data takes no time. That's tried with each kind of type that can hold it.
-- The wording of the messages, and how a Map's key is spelled in a path.
+- Reuse isn't slow. That's timed on networks of the sizes above.
+- The wording of the messages, and how a Map's key or a link's name is quoted.
 
 No rule is left to a check at run time.

@@ -4,6 +4,8 @@
 //
 //     data Channel { frequency: Int, slot: Int }
 //     Channel is flexgrid.Plan { frequency as :centre, slot as :width }
+//
+// To check a whole network, mark a collection of separate fibres `:fibres`, or a route `:link`.
 
 pub module
 
@@ -21,8 +23,8 @@ pub type Field = slots.Field
 pub type Link = slots.Link
 pub type Slot = slots.Slot
 
-// Returns everything that's wrong with a plan, or an empty list. All of its slots are compared with
-// each other, so give it one fibre's channels at a time.
+// Returns everything that's wrong with a plan, or an empty list. Its slots are compared with each
+// other, unless they're in separate fibres or on separate links.
 pub fn check<T: Plan>(plan: T) -> List<Problem> {
   claim problems.is_report_on(result, walk.findings_of(plan))
 

@@ -1,4 +1,4 @@
-// Checks two operators' plans, which are kept in quite different records.
+// Checks three operators' plans, which are kept in quite different records.
 
 import flexgrid { Plan }
 
@@ -27,15 +27,36 @@ Band is Plan { guard_mhz as :guard }
 
 data Degree { name: Text, bands: Map<Text, Band> }
 
-fn core_degrees() -> List<Degree> {
+// Each degree is a fibre of its own, and may reuse the others' frequencies.
+data Node { degrees: List<Degree> }
+Node is Plan { degrees as :fibres }
+
+fn core_node() -> Node {
   carriers: List<Carrier> = [
     Carrier { centre_mhz: 194_000_000 },
     Carrier { centre_mhz: 194_087_500 },
   ]
-  [
+  degrees: List<Degree> = [
     Degree { name: "east", bands: Map.of_pairs([("C", Band { guard_mhz: 6_250, carriers })]) },
     Degree { name: "west", bands: Map.of_pairs([("C", Band { guard_mhz: 12_500, carriers })]) },
   ]
+  Node { degrees }
+}
+
+// A third lists each service's route. Services may share a frequency unless they share a link.
+data Service { name: Text, frequency: Int, slot: Int = 50_000, route: List<Text> }
+Service is Plan { frequency as :centre, slot as :width, route as :link }
+
+data Mesh { services: List<Service> }
+
+fn regional_mesh() -> Mesh {
+  Mesh {
+    services: [
+      Service { name: "bank", frequency: 193_100_000, route: ["A-B", "B-C"] },
+      Service { name: "campus", frequency: 193_100_000, route: ["C-D", " "] },
+      Service { name: "video", frequency: 193_125_000, route: ["B-C", "C-E"] },
+    ],
+  }
 }
 
 fn report(name: Str, plan: any Plan) {
@@ -46,7 +67,6 @@ fn report(name: Str, plan: any Plan) {
 
 fn main() {
   report("metro link", metro_link())
-
-  // Each degree is a fibre of its own, and may reuse the others' frequencies.
-  for degree in core_degrees() { report("core node, {degree.name}", degree) }
+  report("core node", core_node())
+  report("regional mesh", regional_mesh())
 }
