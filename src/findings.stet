@@ -13,6 +13,8 @@ pub fn Channel.guarded_span(self) -> Span {
 
 pub fn Channel.slot(self, take links: List<Text>) -> Slot {
   proved require @width is not none
+  claim result.centre == @centre and result.width == @width and result.guard == @guard
+  claim result.links == old links
 
   // This can't happen, but `stet add` doesn't prove a `never` here for a library built on this one.
   width = @width else panic("a slot has a width")
