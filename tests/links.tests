@@ -96,6 +96,26 @@ test "an empty span's link stays in that span" {
   expect check(Spans { spans }).is_empty()
 }
 
+data Regenerated { name: Text, regenerator: Int? = none }
+Regenerated is Plan { name as :link, regenerator as :centre }
+
+data LongHaul { frequency: Int = 193_100_000, slot: Int = 50_000, access: Text, hop: Regenerated }
+LongHaul is Plan { frequency as :centre, slot as :width, access as :link }
+
+test "a hop that can hold a centre keeps its link for its own centres, even if it has none" {
+  plain = Regenerated { name: "B-C" }
+  expect check([LongHaul { access: "A", hop: plain }, LongHaul { access: "D", hop: plain }])
+    .is_empty()
+
+  hop = Regenerated { name: "B-C", regenerator: 194_000_000 }
+  expect report_on([LongHaul { access: "A", hop }, LongHaul { access: "D", hop }])
+    == [`[0].hop.regenerator and [1].hop.regenerator on "B-C"`]
+}
+
+test "a slot is on every link in a list of routes" {
+  expect links_of<List<List<Text>>>([["A-B", "B-C"], [], ["A-C"]]) == ["A-B", "B-C", "A-C"]
+}
+
 data Protected { frequency: Int = 193_100_000, slot: Int = 50_000, working: Text, protection: Text }
 
 Protected is Plan {
