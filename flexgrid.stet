@@ -25,8 +25,11 @@ pub type Slot = slots.Slot
 
 // Returns everything that's wrong with a plan, or an empty list. Its slots are compared with each
 // other, unless they're in separate fibres or on separate links.
-pub fn check<T: Plan>(plan: T) -> List<Problem> {
-  claim problems.is_report_on(result, walk.findings_of(plan))
+//
+// `default_width` is in whole megahertz, and is the width of each centre that gets none from the
+// plan. It's checked as the plan's own widths are.
+pub fn check<T: Plan>(plan: T, default_width: Int? = none) -> List<Problem> {
+  claim problems.is_report_on(result, walk.findings_of(plan).with_default_width(default_width))
 
-  problems.problems_in(walk.findings_of(plan))
+  problems.problems_in(walk.findings_of(plan).with_default_width(default_width))
 }

@@ -95,6 +95,13 @@ pub fn Findings.add_guard(edit self, guard: Field, start: Size) {
   }
 }
 
+// Gives a default width to the channels that have none, as a record around the whole plan would. So
+// it's checked like any other width, and a default of 0 can't make a clash look clean.
+pub fn Findings.with_default_width(take self, default_mhz: Int?) -> Findings {
+  if default_mhz is some(mhz) { @add_width(slots.default_width_of(mhz), 0) }
+  self
+}
+
 // Puts the channels from position `start` on in a fibre of their own.
 pub fn Findings.add_fibre(edit self, start: Size) {
   claim @fibres == old @fibres + [Run { start, end: @channels.size }]

@@ -3,10 +3,18 @@
 import ./paths { printed }
 
 // A marked field of a plan, such as `bands[0].channels[2].centre`, and the value that it holds.
+// A check's default width is a Field too. It isn't in the plan, so its path is empty.
 pub data Field { path: Text, mhz: Int }
 
+internal fn default_width_of(mhz: Int) -> Field { Field { path: "", mhz } }
+
+// Says whether this is the width that was given to `check`, and not a field of the plan.
+pub fn Field.is_default_width(self) -> Bool { @path.is_empty() }
+
 Field is Shown {
-  fn text(self) -> Text { "{@path} = {@mhz} MHz" }
+  fn text(self) -> Text {
+    if @is_default_width() { "default width {@mhz} MHz" } else { "{@path} = {@mhz} MHz" }
+  }
 }
 
 // A field that's marked as a link, and the name that it holds. A number is its digits.
