@@ -145,11 +145,12 @@ fn Model.add_band(edit self, band: Band, path: Str, around: Sizes) {
   @sizes.push(own)
 }
 
-fn expected_of(site: Site) -> List<Problem> {
+fn expected_of(site: Site, default_width: Int? = none) -> List<Problem> {
+  outermost = Sizes { width: default_width.map(mhz => field("", mhz)) }
   own = site.settings?.sizes_at("settings") else Sizes {}
   var model = Model {}
-  for at, part in site.parts { model.add_part(part, "parts[{at}]", own) }
-  model.sizes.push(own)
+  for at, part in site.parts { model.add_part(part, "parts[{at}]", own.inside(outermost)) }
+  model.sizes += [own, outermost]
 
   slots = model.centres.filter_map(((centre, sizes)) => {
     Slot { centre, width: try sizes.width, guard: sizes.guard }
@@ -180,6 +181,10 @@ fn every_pair(slots: [Slot]) -> List<Problem> {
 
 test "every marked field is found, and each centre gets the nearest width and guard" (site: Site) {
   expect check(site) == expected_of(site)
+}
+
+test "a default width goes to just the centres that get no other" (site: Site, mhz: Width) {
+  expect check(site, mhz) == expected_of(site, mhz)
 }
 
 data Owner { centres: List<Centre>, width: Width, parts: List<Part>, guarding: Guarding }

@@ -62,7 +62,8 @@ fn slivers(centre: Int, width: Int, guard: Int) -> Set<Int> {
 
 fn field(path: Str, mhz: Int?) -> Field? { Field { path, mhz: try mhz } }
 
-fn model(node: Node) -> List<Problem> {
+fn model(node: Node, default_mhz: Int? = none) -> List<Problem> {
+  default_width = field("", default_mhz)
   var off_grid = List<Problem>(), no_width = List<Problem>(), covers = List<Cover>()
   var centres = List<Field?>(), widths = List<Field?>(), guards = List<Field?>()
   for d, bands in node.degrees {
@@ -80,7 +81,7 @@ fn model(node: Node) -> List<Problem> {
         if (centre.mhz - 193_100_000) % 6_250 != 0 { off_grid.push(:off_grid(centre)) }
 
         guard = own_guard else band_guard
-        if (own_width else band_width) is some(width) {
+        if (own_width else band_width else default_width) is some(width) {
           covers.push(Cover {
             slot: Slot { centre, width, guard },
             slivers: slivers(centre.mhz, width.mhz, guard?.mhz else 0),
@@ -95,6 +96,7 @@ fn model(node: Node) -> List<Problem> {
     }
   }
 
+  widths.push(default_width)
   bad_widths = widths.filter_map(width => width).filter(width => width.mhz % 12_500 != 0)
   negative = (widths + guards).filter_map(size => size).filter(size => size.mhz < 0)
   zeros = (centres + widths).filter_map(field => field).filter(field => field.mhz == 0)
@@ -151,6 +153,41 @@ test "and for every way to leave their fields at 0" {
   expect check(node) == model(node)
 }
 
+test "a check with a default width matches the model too" (steps: List<Step>, units: SignedUnits) {
+  node = node_from(steps)
+  expect check(node, units * unit) == model(node, units * unit)
+}
+
+test "so it does for every way that two channels can get their widths" {
+  sizes: List<SignedUnits?> = [none, -4, 0, 4]
+  first = Step.channel(8, each(sizes), none)
+  second = Step.channel(each(8, 12), each(sizes), none)
+  node = node_from([first, :band(each(sizes), each(none, some(4))), second])
+  default_width = each(-4, 0, 4, 5) * unit
+  expect check(node, default_width) == model(node, default_width)
+}
+
+// Writes a width on each channel that gets none from the plan.
+fn with_width_written(take node: Node, mhz: Int) -> Node {
+  for edit bands in node.degrees {
+    for edit band in bands {
+      for edit channel in band.channels {
+        if channel.width is none and band.width is none { channel.width = mhz }
+      }
+    }
+  }
+
+  node
+}
+
+fn overlaps_among(problems: [Problem]) -> List<Text> {
+  problems.filter(problem => problem is :overlap(_, _)).map(summary)
+}
+
+test "a default of any size overlaps just as it would if it were written" (node: Node, mhz: Int) {
+  expect overlaps_among(check(node, mhz)) == overlaps_among(check(with_width_written(node, mhz)))
+}
+
 fn fields_in(problem: Problem) -> List<Field?> {
   match problem {
     :off_grid(field) | :bad_width(field) | :no_width(field) | :negative(field) | :zero(field) => [
@@ -177,6 +214,15 @@ test "every reported path leads to the reported value" (node: Node) {
   for field in check(node).flat_map(fields_in).filter_map(field => field) {
     dotted = field.path.replace("[", ".").replace("]", "")
     expect value_at(tree, dotted.split('.').list()) == field.mhz
+  }
+}
+
+test "with a default width, only that is reported with no path" (node: Node, mhz: Int) {
+  tree = json.decode<json.Tree>(json.encode(node))
+  for field in check(node, mhz).flat_map(fields_in).filter_map(field => field) {
+    dotted = field.path.replace("[", ".").replace("]", "")
+    expected = if field.path == "" { some(mhz) } else { value_at(tree, dotted.split('.').list()) }
+    expect expected == field.mhz
   }
 }
 

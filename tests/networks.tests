@@ -18,7 +18,7 @@ type Steps = Int where 0 <= it <= 3
 data Hop { name: Text }
 Hop is Plan { name as :link }
 
-data Service { route: List<Hop>, frequency: Int, slot: Int }
+data Service { route: List<Hop>, frequency: Int, slot: Int? }
 Service is Plan { frequency as :centre, slot as :width }
 
 // Links are written before and after the slots that they're for.
@@ -35,14 +35,17 @@ type Step =
   | span(parts: Steps, id: Number?, duct: Name?)
   | fibre(parts: Steps)
 
-fn network_from(steps: [Step]) -> List<Part> {
+fn mhz_of(width: Steps) -> Int { (width + 1) * 12_500 }
+
+// A service that's as wide as the default leaves its width out.
+fn network_from(steps: [Step], default_width: Int?) -> List<Part> {
   var parts = List<Part>()
   for step in steps {
     match step {
       :service(centre, width, route) => parts.push(:service(Service {
         route: route.filter_map(name => Hop { name: (try name).text }),
         frequency: 193_100_000 + centre * 12_500,
-        slot: (width + 1) * 12_500,
+        slot: if mhz_of(width) == default_width { none } else { mhz_of(width) },
       }))
       :span(count, id, duct) => {
         inner = parts.split_off(max(parts.size - count, 0))
@@ -66,7 +69,7 @@ fn network_from(steps: [Step]) -> List<Part> {
 // The model hands fibres and links down to each part, and knows a fibre by its path.
 data Around { fibres: List<Text> = [], before: List<Text> = [], after: List<Text> = [] }
 data Lit { slot: Slot, fibres: List<Text> }
-data Model { lit: List<Lit> = [], links: List<Link> = [] }
+data Model { default_width: Int?, lit: List<Lit> = [], links: List<Link> = [] }
 
 fn is_blank(name: Str) -> Bool { name == "" or name == " " }
 
@@ -99,7 +102,11 @@ fn Model.add_service(edit self, service: Service, path: Str, around: Around) {
   names = around.before + service.route.map(hop => hop.name) + around.after
   slot = Slot {
     centre: Field { path: "{path}.frequency", mhz: service.frequency },
-    width: Field { path: "{path}.slot", mhz: service.slot },
+    width: if service.slot is some(mhz) {
+      Field { path: "{path}.slot", mhz }
+    } else {
+      Field { path: "", mhz: @default_width else panic("only a default's width is left out") }
+    },
     guard: none,
     links: names.filter(name => not is_blank(name)),
   }
@@ -124,8 +131,8 @@ fn are_apart(a: Lit, b: Lit) -> Bool {
   by_fibres or by_links
 }
 
-fn model(network: [Part]) -> List<Problem> {
-  var found = Model {}
+fn model(network: [Part], default_width: Int?) -> List<Problem> {
+  var found = Model { default_width }
   found.add_parts(network, "", Around {})
   lit = found.lit
 
@@ -147,10 +154,10 @@ fn model(network: [Part]) -> List<Problem> {
   problems
 }
 
-fn expect_the_models_report(steps: [Step]) {
-  network = network_from(steps)
-  problems = check(network)
-  expect problems == model(network)
+fn expect_the_models_report(steps: [Step], default_width: Int? = none) {
+  network = network_from(steps, default_width)
+  problems = check(network, default_width)
+  expect problems == model(network, default_width)
   for problem in problems {
     if problem is :overlap(a, b) { expect a.links_shared_with(b) == shared_links(a, b) }
   }
@@ -162,6 +169,10 @@ test "a network's report is just what the model gives, in the same order" (steps
 
 // Generated lists are often too short to nest deeply.
 test "so it is for a network of 40 steps" (steps: [Step; 40]) { expect_the_models_report(steps) }
+
+test "and for one where some slots take a default width" (steps: [Step; 40], width: Steps) {
+  expect_the_models_report(steps, mhz_of(width))
+}
 
 test "and for every way to put three slots in nested fibres, on a link or none" {
   var steps = List<Step>()
