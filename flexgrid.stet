@@ -30,6 +30,7 @@ pub type Slot = slots.Slot
 // plan. It's checked as the plan's own widths are.
 pub fn check<T: Plan>(plan: T, default_width: Int? = none) -> List<Problem> {
   claim problems.is_report_on(result, walk.findings_of(plan).with_default_width(default_width))
+  claim if default_width is none { problems.is_report_on(result, walk.findings_of(plan)) }
 
   problems.problems_in(walk.findings_of(plan).with_default_width(default_width))
 }

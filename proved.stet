@@ -1,8 +1,8 @@
 // The harm that a clean report has to rule out, stated without the rules that lead to it.
 
 import ./src/findings { Channel, Findings, Run }
-import ./src/problems { Problem, is_report_on }
-import ./src/slots { Slot, spans_overlap_when_slots_do }
+import ./src/problems { Problem, clash, is_report_on }
+import ./src/slots { Field, Slot, spans_overlap_when_slots_do }
 
 // If there are no problems, every channel has a centre other than 0 and a width above 0, and no two
 // signals are on the same spectrum unless they're apart. `check` claims the first of the two
@@ -56,6 +56,39 @@ pub proof fn reuse_hides_no_clash(problems: [Problem], found: Findings, i: Size,
   prove every mention in found.mentions { not problems.has(:blank_link(mention.link)) }
   prove found.are_apart(i, j) == found.are_apart(j, i)
   prove found.are_apart(i, j) or keep_clear(found.channels[i], found.channels[j])
+}
+
+// With a default, no centre goes unchecked for want of a width. A default that could hide an
+// overlap never gets a clean report, and no problem is listed twice.
+pub proof fn a_default_hides_nothing(problems: [Problem], found: Findings, mhz: Int) {
+  require is_report_on(problems, found.with_default_width(mhz))
+  claim every centre: Field { not problems.has(:no_width(centre)) }
+  claim if problems.is_empty() { mhz > 0 and mhz % 12_500 == 0 }
+  claim if found.has_no_path_twice() and found.count_at("") == 0 {
+    problems.all_distinct(problem => problem)
+  }
+}
+
+// The same pairs have to be reported as if the default were written, at any path, on each centre
+// that has no width.
+pub proof fn a_default_overlaps_as_if_written(found: Findings, mhz: Int, written: Findings) {
+  require is_written_out(written, found, mhz)
+  claim every i in 0..found.channels.size {
+    every j in 0..found.channels.size {
+      clash(found.with_default_width(mhz), i, j) == clash(written, i, j)
+    }
+  }
+}
+
+spec fn is_written_out(written: Findings, found: Findings, mhz: Int) -> Bool {
+  written.fibres == found.fibres
+    and written.mentions == found.mentions
+    and written.channels.size == found.channels.size
+    and every at, channel in found.channels {
+      written.channels[at].centre == channel.centre
+        and written.channels[at].guard == channel.guard
+        and written.channels[at].width?.mhz == (channel.width?.mhz else mhz)
+    }
 }
 
 spec fn holds(channels: Run?, at: Int) -> Bool {

@@ -98,6 +98,16 @@ pub fn Findings.add_guard(edit self, guard: Field, start: Size) {
 // Gives a default width to the channels that have none, as a record around the whole plan would. So
 // it's checked like any other width, and a default of 0 can't make a clash look clean.
 pub fn Findings.with_default_width(take self, default_mhz: Int?) -> Findings {
+  spec default_width = default_mhz.map(mhz => Field { path: "", mhz })
+  claim if default_mhz is none { identical(result, old self) }
+  claim if default_width is some(width) { result.widths == old @widths + [width] }
+  claim result.guards == old @guards
+  claim result.fibres == old @fibres and result.mentions == old @mentions
+  claim result.channels.size == old @channels.size
+  claim every at, before in old @channels {
+    result.channels[at] == Channel { ..before, width: before.width else default_width }
+  }
+
   if default_mhz is some(mhz) { @add_width(slots.default_width_of(mhz), 0) }
   self
 }
