@@ -28,6 +28,7 @@ pub fn places_in(found: Findings) -> List<Place> {
     run = mention.channels else continue
     if mention.link.name.is_blank() { continue }
     for next in run.start..run.end {
+      // The channels before `next` have been given this link already.
       invariant every at, place in places {
         place.fibres == fibres_for(at, found.fibres)
           and place.links
