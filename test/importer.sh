@@ -1,6 +1,7 @@
 #!/bin/sh
-# Adds the package to an empty project with a wide record, and checks a million slots there. That
-# project has to prove too, since some kinds of claim are proved again for each user's types.
+# Adds the package to an empty project with a wide record, and checks a million slots there, and
+# then half of them with a default width that's read when it runs. That project has to prove too,
+# since some kinds of claim are proved again for each user's types.
 set -e
 
 package=$PWD
@@ -36,6 +37,9 @@ fn main() {
   var keyed = Map<Int, Channel>()
   for at in 500_000..=1_000_000 { keyed[at] = channel(at) }
   for problem in check(Link { listed, keyed }) { Console.print("{problem}") }
+
+  default_width = Env.args().first()?.to_int()
+  for problem in check(listed + [channel(0)], default_width) { Console.print("{problem}") }
 }
 END
 
@@ -43,5 +47,7 @@ END
 
 slot='centre = 193100000 MHz, width = 50000 MHz'
 echo "slots overlap: (listed[0].$slot) and (keyed[1000000].$slot)" >expected
-tmp/main >reported
+slot='centre = 193100000 MHz, default width 37500 MHz'
+echo "slots overlap: ([0].$slot) and ([500000].$slot)" >>expected
+tmp/main 37500 >reported
 diff expected reported
