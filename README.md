@@ -1,6 +1,6 @@
 # flexgrid
 
-A Stet package that checks flexible-grid channel plans, in records of your own design. It reports each centre that misses the 6.25 GHz grid anchored at 193.1 THz, each width that isn't a multiple of 12.5 GHz, and each pair of slots that overlap once their guards are added. It also reports a centre or a width that was left at zero, and a link whose name was left blank. Separate fibres and links may reuse a frequency, so it can check a whole network. Every report has the fields' paths and values.
+A Stet package that checks flexible-grid channel plans, in records of your own design. It reports each centre that misses the 6.25 GHz grid anchored at 193.1 THz, each width that isn't a multiple of 12.5 GHz, and each pair of slots that overlap once their guards are added. It also reports a centre or a width that was left at zero, and a link whose name was left blank. Separate fibres and links may reuse a frequency, so it can check a whole network. Channels that have no width can be given a default. Every report has the fields' paths and values.
 
 Add it to your project with `stet add DIR optics/flexgrid`, where DIR is this folder. Then mark the fields that hold centres, widths and guards, in whole megahertz, and call `check`:
 
@@ -33,6 +33,31 @@ slots overlap: (channels[0].frequency = 193100000 MHz, channels[0].slot = 50000 
 ```
 
 demo/main.stet checks three operators' plans. Build it with `stet build demo/main.stet -o tmp/demo`, and run `tmp/demo`.
+
+## A default width
+Channels from the fixed grid often record only a frequency. Give `check` a `default_width` in whole megahertz, and it's the width of each centre that gets none from its own record or from any record around it. It's an `Int?`, so it can come from your settings when the program runs.
+
+```stet
+import optics/flexgrid { Plan, check }
+
+data Channel { frequency: Int }
+Channel is Plan { frequency as :centre }
+
+data Band { channels: List<Channel> }
+
+fn main() {
+  channels = [193_100_000, 193_150_000, 193_175_000].map(frequency => Channel { frequency })
+  for problem in check(Band { channels }, default_width: 50_000) { Console.print("{problem}") }
+}
+```
+```text
+slots overlap: (channels[1].frequency = 193150000 MHz, default width 50000 MHz) and (channels[2].frequency = 193175000 MHz, default width 50000 MHz)
+```
+
+- **A width in the plan always wins,** even a 0. So load a blank width as none if the default should apply.
+- **A centre that takes the default is a slot like any other.** Guards, fibres and links apply to it. With no default, it's reported as `:no_width`.
+- **The default is checked like any width,** even if no centre takes it. One that's 0, negative or not a multiple of 12.5 GHz is reported, as in `centre or width is zero: default width 0 MHz`.
+- **It has no path,** since it isn't in the plan. In a problem it's a Field whose `path` is empty, so ask `field.is_default_width()` before you look one up.
 
 ## Reusing a frequency
 Two more marks say which slots are on different glass. `:fibres` goes on a collection whose items are separate fibres, and `:link` on a field that names a link or a route:
@@ -68,19 +93,19 @@ Two slots are **apart** if each is inside a fibre that the other isn't in, or if
 - **A misspelt link can hide an overlap.** Names match only when they're exactly equal, so "A-B", "a-b", "B-A" and "A-B " are four links, and nothing warns you. A link that's missing from a route can hide one too. A number is the same name as its digits, and 0 is an ordinary number, so load a blank number as none.
 
 ## Problems
-`check` returns a `List<Problem>`. A `Field` has a `path` and its `mhz`. A `Slot` has the Fields `centre`, `width` and, if one applies, `guard`. Its `links` are the names of the links that it's on, as they're written in the plan. A `Link` has a `path` and its `name`. Each field has its own path. If a Map's keys print alike, they get their positions too, as in `ports[#2: shelf 1].frequency`.
+`check` returns a `List<Problem>`. A `Field` has a `path` and its `mhz`. A `Slot` has the Fields `centre`, `width` and, if one applies, `guard`. Its `links` are the names of the links that it's on, as they're written in the plan. A `Link` has a `path` and its `name`. Each field has its own path, and the default width has none. If a Map's keys print alike, they get their positions too, as in `ports[#2: shelf 1].frequency`.
 
 | Case | Meaning |
 |-|-|
 | `:off_grid(centre)` | The Field's offset from 193,100,000 MHz isn't divisible by 6,250. |
 | `:bad_width(width)` | The Field isn't divisible by 12,500. |
 | `:overlap(first, second)` | The two Slots aren't apart, and their guarded intervals share more than a boundary point. `first.links_shared_with(second)` returns the names that the message ends with. |
-| `:no_width(centre)` | No width applies to this centre, so it couldn't be checked for overlaps. |
+| `:no_width(centre)` | No width applies to this centre and no default was given, so it couldn't be checked for overlaps. |
 | `:negative(field)` | A width or a guard is below zero, which could hide an overlap. |
 | `:zero(field)` | A centre or a width is 0, as a blank cell often becomes, which hides the overlaps that its real value would show. |
 | `:blank_link(link)` | The Link's name is empty or all white space, so it names no link. |
 
-An empty list promises that every channel has a centre other than 0 that's on the grid, and a width above 0 that's a whole multiple. No link's name is blank. No two channels are on the same spectrum, even once their guards are added, unless they're apart. That goes by the fibres and links as you wrote them, which it can't check against the real network.
+An empty list promises that every channel has a centre other than 0 that's on the grid, and a width above 0 that's a whole multiple. No link's name is blank. No two channels are on the same spectrum, even once their guards are added, unless they're apart. That goes by the fibres, the links and any default width as you wrote them, which it can't check against the real network.
 
 A guard of 0 isn't a problem, and it replaces any guard further out. So load a blank guard as none if the band's guard should apply.
 
@@ -99,9 +124,11 @@ A million slots take under a second. 10,000 fibres of 96 channels take about a s
 `check` first walks your plan to find its marked fields, and then judges them. These are proved of what it returns, for any fields that the walk finds and any values in them:
 - A centre is reported off-grid, and a width as a bad multiple, exactly when the table above says. So are `:no_width`, `:negative`, `:zero` and `:blank_link`.
 - Two slots are reported as overlapping exactly when they aren't apart and some frequency is strictly inside both of their guarded intervals. That takes the walk's word for which centres each fibre holds and each link is for.
+- A default width goes to every centre for which the walk found no width, and to no other. The same pairs of slots are then reported as if it had been written on those centres, and none is reported as `:no_width`. With no default, the report is on just what the walk found.
+- A default width counts as a width in all of these rules. So a report is never empty if it's 0, negative or a bad multiple.
 - Each overlapping pair gets exactly one report, however many links it shares, which names first the slot that was found first.
 - A reported slot's `links` are the names that the walk found for it, in the order found, without the blank ones. `links_shared_with` returns just the names that both slots have, once each.
-- No problem of any kind is listed twice, given that the walk finds no path twice.
+- No problem of any kind is listed twice, given that the walk finds no path twice and no empty one.
 - Problems are grouped by kind, and overlaps go up the spectrum by where their lower slot starts.
 - If there are no problems, every channel has a centre other than 0 and a width above 0, no link's name is blank, and no two channels are on the same spectrum unless they're apart. So a channel with no fibre and no link is clear of every other, and so are two in the same fibres with any link in common.
 - No arithmetic overflows, and no index is out of range.
@@ -113,12 +140,12 @@ These are proved of the steps that the walk is built from, but not that it takes
 
 ## What's only tested
 The proofs stop at the walk itself, since one about that would have to be made again for each of your types. So these are only tested:
-- It finds every marked field once, reports it under a path of its own that exists in the value, and chooses the nearest width and guard. Generated plans that nest every kind of type, including their own, are compared with a walk that's written by hand. Their reported paths are also followed through the plan's JSON.
+- It finds every marked field once, reports it under a path of its own that exists in the value, and chooses the nearest width and guard. So it's only tested that a width in the plan is found, and that the default doesn't take its place. Generated plans that nest every kind of type, including their own, are compared with a walk that's written by hand. Their reported paths are also followed through the plan's JSON.
 - It puts each centre in the right fibres and on the right links, and names a number by its digits. Generated networks that nest fibres and links are compared with a slow model.
 - The rest of the order of problems, and the order of shared links. Whole reports on generated plans are compared with a slow model, in order.
 - A type whose marks would be ignored or ambiguous is refused. That's tried on a fixed list of types, which has every kind of collection and of owner.
 - Unmarked data takes no time. That's tried with each kind of type that can hold it.
 - Reuse isn't slow. That's timed on networks of the sizes above.
-- The wording of the messages, and how a Map's key or a link's name is quoted.
+- The wording of the messages, including `default width`, and how a Map's key or a link's name is quoted.
 
 No rule is left to a check at run time.
