@@ -54,7 +54,7 @@ fn main() {
 slots overlap: (channels[1].frequency = 193150000 MHz, default width 50000 MHz) and (channels[2].frequency = 193175000 MHz, default width 50000 MHz)
 ```
 
-- **A width in the plan always wins,** even a 0. So load a blank width as none if the default should apply.
+- **A centre's width in the plan always wins,** even a 0. So load a blank width as none if the default should apply. A width that doesn't reach its centre is replaced by the default with no warning, so see "How a plan is read".
 - **A centre that takes the default is a slot like any other.** Guards, fibres and links apply to it. With no default, it's reported as `:no_width`.
 - **The default is checked like any width,** even if no centre takes it. One that's 0, negative or not a multiple of 12.5 GHz is reported, as in `centre or width is zero: default width 0 MHz`.
 - **It has no path,** since it isn't in the plan. In a problem it's a Field whose `path` is empty, so ask `field.is_default_width()` before you look one up.
@@ -89,7 +89,7 @@ Two slots are **apart** if each is inside a fibre that the other isn't in, or if
 
 - **`:fibres` goes on** a collection of parts that can hold centres, which may be optional or wrapped. Each item, or each value of a Map, is a fibre. In a collection of collections, that's the outer one's items. Fibres may nest, and widths and guards from further out still apply inside them.
 - **`:link` goes on** text or a whole number, which may be optional or wrapped, or on a collection of them, or a collection of such collections. A slot is on every link that's named by its own record or by any record around it, so a record may have a working route and a protection route. A record that can't hold centres, such as a hop, gives its links to the record around it, even from inside a collection.
-- **A hop that can hold a centre keeps its link, so its service isn't on that link.** That goes by the hop's type, so a hop with an optional regenerator keeps it even when there's no regenerator. This can hide an overlap between two services on that link. To put the service on it, name the link in the service's own record too, or in a record inside it that can't hold centres.
+- **A hop that can hold a centre keeps its link, so its service isn't on that link.** That goes by the hop's type, so a hop with an optional regenerator keeps it even when there's no regenerator. This can hide an overlap between two services on that link. To put the service on it, name the link outside the hop too: in the service's own record, or in a part of the service that can't hold centres.
 - **A misspelt link can hide an overlap.** Names match only when they're exactly equal, so "A-B", "a-b", "B-A" and "A-B " are four links, and nothing warns you. A link that's missing from a route can hide one too. A number is the same name as its digits, and 0 is an ordinary number, so load a blank number as none.
 
 ## Problems
@@ -111,6 +111,7 @@ A guard of 0 isn't a problem, and it replaces any guard further out. So load a b
 
 ## How a plan is read
 - **Each centre is a slot.** It takes the width and the guard of the nearest record around it that has one. So a band's guard applies to all its channels, unless a channel has its own. A record that can't hold centres, such as a band's settings, gives its width or guard to the record around it.
+- **A record that can hold a centre keeps its width and guard,** even if it holds none. So settings with an optional pilot centre give nothing to the channels beside them. That can hide an overlap.
 - **A guard is added on each side.** The guarded interval runs from `centre - width / 2 - guard` to `centre + width / 2 + guard`, with no rounding.
 - **All the slots in the value are compared,** unless fibres or links set them apart.
 - **A centre, a width or a guard is** an Int, i32, u32, i16 or u16, or a refined, distinct or optional one. A collection of them can be marked `:centre`. A variant's case that holds one can be marked too, as in `Guarding is Plan { custom as :guard }`.
@@ -121,27 +122,27 @@ Your program won't build if the plan's type has no centres, if a mark is on anyt
 A million slots take under a second. 10,000 fibres of 96 channels take about a second, and so do 200,000 services with five links each. A slot takes time and memory for each link that it's on, times each level of fibres around it. A field with no marks on it or in it takes no time, however much it holds. Each overlap is listed, and takes about 500 bytes, and more if its slots are on links, so 2,000 slots that are all on one frequency need about a gigabyte. Each field has its whole path, so keep long runs of channels in a collection: 30,000 that are each inside the one before take about 12 gigabytes.
 
 ## What's proved
-`check` first walks your plan to find its marked fields, and then judges them. These are proved of what it returns, for any fields that the walk finds and any values in them:
+`check` first walks your plan, to find its marked fields and which width, guard, fibres and links each centre has. Then it judges what it found. The judging is proved, and the walk is only tested. So these hold for any values, provided that the walk read your plan correctly:
 - A centre is reported off-grid, and a width as a bad multiple, exactly when the table above says. So are `:no_width`, `:negative`, `:zero` and `:blank_link`.
-- Two slots are reported as overlapping exactly when they aren't apart and some frequency is strictly inside both of their guarded intervals. That takes the walk's word for which centres each fibre holds and each link is for.
-- A default width goes to every centre for which the walk found no width, and to no other. The same pairs of slots are then reported as if it had been written on those centres, and none is reported as `:no_width`. With no default, the report is on just what the walk found.
+- Two slots are reported as overlapping exactly when they aren't apart and some frequency is strictly inside both of their guarded intervals.
+- A default width goes to every centre that has no width, and to no other, so none is reported as `:no_width`. The same pairs overlap as if it had been written on those centres. If you give no default, none is assumed.
 - A default width counts as a width in all of these rules. So a report is never empty if it's 0, negative or a bad multiple.
-- Each overlapping pair gets exactly one report, however many links it shares, which names first the slot that was found first.
-- A reported slot's `links` are the names that the walk found for it, in the order found, without the blank ones. `links_shared_with` returns just the names that both slots have, once each.
-- No problem of any kind is listed twice, given that the walk finds no path twice and no empty one.
+- Each overlapping pair gets exactly one report, however many links it shares, which names the earlier slot first.
+- A reported slot's `links` are the names of the links that it's on, in the plan's order, without the blank ones. `links_shared_with` returns just the names that both slots have, once each.
+- No problem of any kind is listed twice, as long as the walk gives each field a path of its own that isn't empty.
 - Problems are grouped by kind, and overlaps go up the spectrum by where their lower slot starts.
 - If there are no problems, every channel has a centre other than 0 and a width above 0, no link's name is blank, and no two channels are on the same spectrum unless they're apart. So a channel with no fibre and no link is clear of every other, and so are two in the same fibres with any link in common.
 - No arithmetic overflows, and no index is out of range.
 
-These are proved of the steps that the walk is built from, but not that it takes the right ones:
-- Steps to different fields of a record, items of a collection or entries of a Map never lead to the same path, however the Map's keys print.
+Three things are proved of the walk's single steps, though not that it takes the right steps:
+- Two fields of a record, items of a collection or entries of a Map never get the same path, however the Map's keys print.
 - A centre that has been given a width or a guard never has it replaced by another.
 - A link that a record has kept for its own centres never spreads to others.
 
 ## What's only tested
-The proofs stop at the walk itself, since one about that would have to be made again for each of your types. So these are only tested:
-- It finds every marked field once, reports it under a path of its own that exists in the value, and chooses the nearest width and guard. So it's only tested that a width in the plan is found, and that the default doesn't take its place. Generated plans that nest every kind of type, including their own, are compared with a walk that's written by hand. Their reported paths are also followed through the plan's JSON.
-- It puts each centre in the right fibres and on the right links, and names a number by its digits. Generated networks that nest fibres and links are compared with a slow model.
+A proof of the whole walk would have to be made again for each of your types. So it's only tested, along with a few other things:
+- The walk finds every marked field once, reports it under a path of its own that exists in the value, and chooses the nearest width and guard. So it's only tested that a width in the plan is found, and that the default doesn't take its place. Generated plans that nest every kind of type, including their own, are compared with a walk that's written by hand. Their reported paths are also followed through the plan's JSON.
+- The walk puts each centre in the right fibres and on the right links, and names a number by its digits. Generated networks that nest fibres and links are compared with a slow model.
 - The rest of the order of problems, and the order of shared links. Whole reports on generated plans are compared with a slow model, in order.
 - A type whose marks would be ignored or ambiguous is refused. That's tried on a fixed list of types, which has every kind of collection and of owner.
 - Unmarked data takes no time. That's tried with each kind of type that can hold it.
