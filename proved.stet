@@ -2,7 +2,7 @@
 
 import ./src/findings { Channel, Findings, Run }
 import ./src/problems { Problem, clash, is_report_on }
-import ./src/slots { Field, Slot, spans_overlap_when_slots_do }
+import ./src/slots { Field, Link, Slot, spans_overlap_when_slots_do }
 
 // If there are no problems, every channel has a centre other than 0 and a width above 0, and no two
 // signals are on the same spectrum unless they're apart. `check` claims the first of the two
@@ -56,6 +56,19 @@ pub proof fn reuse_hides_no_clash(problems: [Problem], found: Findings, i: Size,
   prove every mention in found.mentions { not problems.has(:blank_link(mention.link)) }
   prove found.are_apart(i, j) == found.are_apart(j, i)
   prove found.are_apart(i, j) or keep_clear(found.channels[i], found.channels[j])
+}
+
+// Names match only exactly, so in a clean plan, none has white space at an end for a reader to
+// miss.
+pub proof fn a_clean_plan_has_no_stray_space(problems: [Problem], found: Findings, link: Link) {
+  require is_report_on(problems, found), problems.is_empty()
+  require found.mentions.any(mention => mention.link == link)
+
+  spec chars = utf8_chars(link.name)
+  claim chars.first() is some(first) and not is_blank_char(first)
+  claim chars.last() is some(last) and not is_blank_char(last)
+
+  prove not problems.has(:blank_link(link)) and not problems.has(:padded_link(link))
 }
 
 // With a default, no centre goes unchecked for want of a width. A default that could hide an

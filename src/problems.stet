@@ -23,6 +23,9 @@ pub type Problem =
   | zero(field: Field)
   // A link's name is empty or all white space, so it names no link.
   | blank_link(link: Link)
+  // A name that isn't blank begins or ends with white space, so it won't match the one that's
+  // meant.
+  | padded_link(link: Link)
 
 Problem is Shown {
   fn text(self) -> Text {
@@ -35,6 +38,7 @@ Problem is Shown {
       :negative(field) => "width or guard is negative: {field}"
       :zero(field) => "centre or width is zero: {field}"
       :blank_link(link) => "link is blank: {link}"
+      :padded_link(link) => "link has white space at an end: {link}"
     }
   }
 }
@@ -68,6 +72,7 @@ fn field_problems(found: Findings) -> List<Problem> {
   claim reports_unusable_fields(result, found)
   claim reports_zeros(result, found)
   claim reports_blank_links(result, found)
+  claim reports_padded_links(result, found)
   claim is_in_order(result)
   claim if found.has_no_path_twice() { result.all_distinct(problem => problem) } by {
     fields_with_their_own_paths_differ(found)
@@ -155,6 +160,7 @@ pub spec fn is_report_on(problems: [Problem], found: Findings) -> Bool {
     and reports_unusable_fields(problems, found)
     and reports_zeros(problems, found)
     and reports_blank_links(problems, found)
+    and reports_padded_links(problems, found)
     and reports_only_overlaps(problems, found)
     and reports_every_overlap(problems, found)
     and reports_no_overlap_twice(problems, found)
@@ -197,6 +203,19 @@ spec fn reports_blank_links(problems: [Problem], found: Findings) -> Bool {
     problems.has(:blank_link(link))
       == (found.mentions.any(mention => mention.link == link) and link.name.is_blank())
   }
+}
+
+spec fn reports_padded_links(problems: [Problem], found: Findings) -> Bool {
+  every link: Link {
+    is_padded = not link.name.is_blank() and has_blank_end(link.name)
+    problems.has(:padded_link(link))
+      == (found.mentions.any(mention => mention.link == link) and is_padded)
+  }
+}
+
+spec fn has_blank_end(name: Str) -> Bool {
+  chars = utf8_chars(name)
+  chars.size > 0 and (is_blank_char(chars[0]) or is_blank_char(chars[chars.size - 1]))
 }
 
 // The channels at these positions have to be reported as overlapping.
@@ -287,7 +306,8 @@ spec fn rank_of(problem: Problem) -> Int {
     :negative(_) => 4
     :zero(_) => 5
     :blank_link(_) => 6
-    :overlap(_, _) => 7
+    :padded_link(_) => 7
+    :overlap(_, _) => 8
   }
 }
 

@@ -128,7 +128,7 @@ fn summary(problem: Problem) -> Text {
   match problem {
     :off_grid(field) | :bad_width(field) | :no_width(field) | :negative(field) | :zero(field) =>
       "{problem.name} {field.path}"
-    :blank_link(link) => "blank_link {link.path}"
+    :blank_link(link) | :padded_link(link) => "{problem.name} {link.path}"
     :overlap(a, b) => "overlap {a.centre.path} {b.centre.path}"
   }
 }
@@ -193,7 +193,7 @@ fn fields_in(problem: Problem) -> List<Field?> {
     :off_grid(field) | :bad_width(field) | :no_width(field) | :negative(field) | :zero(field) => [
       field,
     ]
-    :blank_link(_) => []
+    :blank_link(_) | :padded_link(_) => []
     :overlap(a, b) => [a.centre, a.width, a.guard, b.centre, b.width, b.guard]
   }
 }

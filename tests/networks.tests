@@ -10,6 +10,8 @@ table Name | text: Str {
   zero     | "0"
   empty    | ""
   space    | " "
+  trailing | "A-B "
+  leading  | " 7"
 }
 
 type Number = Int where it == 0 or it == 7 or it == 8
@@ -72,6 +74,8 @@ data Lit { slot: Slot, fibres: List<Text> }
 data Model { default_width: Int?, lit: List<Lit> = [], links: List<Link> = [] }
 
 fn is_blank(name: Str) -> Bool { name == "" or name == " " }
+
+fn is_padded(name: Str) -> Bool { name == "A-B " or name == " 7" }
 
 fn Model.add_parts(edit self, parts: [Part], path: Str, around: Around) {
   for at, part in parts {
@@ -137,6 +141,7 @@ fn model(network: [Part], default_width: Int?) -> List<Problem> {
   lit = found.lit
 
   var problems = found.links.filter(link => is_blank(link.name)).map(Problem.blank_link)
+  problems += found.links.filter(link => is_padded(link.name)).map(Problem.padded_link)
   upward = List
     .filled_by(lit.size, at => at)
     .sorted_by(at => { 2 * lit[at].slot.centre.mhz - lit[at].slot.width.mhz })
