@@ -90,7 +90,8 @@ Two slots are **apart** if each is inside a fibre that the other isn't in, or if
 - **`:fibres` goes on** a collection of parts that can hold centres, which may be optional or wrapped. Each item, or each value of a Map, is a fibre. In a collection of collections, that's the outer one's items. Fibres may nest, and widths and guards from further out still apply inside them.
 - **`:link` goes on** text or a whole number, which may be optional or wrapped, or on a collection of them, or a collection of such collections. A slot is on every link that's named by its own record or by any record around it, so a record may have a working route and a protection route. A record that can't hold centres, such as a hop, gives its links to the record around it, even from inside a collection.
 - **A hop that can hold a centre keeps its link, so its service isn't on that link.** That goes by the hop's type, so a hop with an optional regenerator keeps it even when there's no regenerator. This can hide an overlap between two services on that link. To put the service on it, name the link outside the hop too: in the service's own record, or in a part of the service that can't hold centres.
-- **A misspelt link can hide an overlap.** Names match only when they're exactly equal, so "A-B", "a-b", "B-A" and "A-B " are four links, and nothing warns you. A link that's missing from a route can hide one too. A number is the same name as its digits, and 0 is an ordinary number, so load a blank number as none.
+- **A misspelt link can hide an overlap.** Names match only when they're exactly equal, so "A-B", "a-b" and "B-A" are three links, and nothing warns you. A link that's missing from a route can hide one too. A number is the same name as its digits, and 0 is an ordinary number, so load a blank number as none.
+- **A name with white space at an end is reported,** whether or not any slot is on it. It isn't trimmed, so "A-B " is still another link than "A-B", and their overlaps only show once you've mended it. White space is Unicode's, and the zero-width U+200B to U+200D, U+2060 and U+FEFF. Nothing warns of white space inside a name, or of other invisible characters, such as U+200E.
 
 ## Problems
 `check` returns a `List<Problem>`. A `Field` has a `path` and its `mhz`. A `Slot` has the Fields `centre`, `width` and, if one applies, `guard`. Its `links` are the names of the links that it's on, as they're written in the plan. A `Link` has a `path` and its `name`. Each field has its own path, and the default width has none. If a Map's keys print alike, they get their positions too, as in `ports[#2: shelf 1].frequency`.
@@ -104,8 +105,9 @@ Two slots are **apart** if each is inside a fibre that the other isn't in, or if
 | `:negative(field)` | A width or a guard is below zero, which could hide an overlap. |
 | `:zero(field)` | A centre or a width is 0, as a blank cell often becomes, which hides the overlaps that its real value would show. |
 | `:blank_link(link)` | The Link's name is empty or all white space, so it names no link. |
+| `:padded_link(link)` | The Link's name isn't blank, but begins or ends with white space. |
 
-An empty list promises that every channel has a centre other than 0 that's on the grid, and a width above 0 that's a whole multiple. No link's name is blank. No two channels are on the same spectrum, even once their guards are added, unless they're apart. That goes by the fibres, the links and any default width as you wrote them, which it can't check against the real network.
+An empty list promises that every channel has a centre other than 0 that's on the grid, and a width above 0 that's a whole multiple. No link's name is blank, or has white space at an end. No two channels are on the same spectrum, even once their guards are added, unless they're apart. That goes by the fibres, the links and any default width as you wrote them, which it can't check against the real network.
 
 A guard of 0 isn't a problem, and it replaces any guard further out. So load a blank guard as none if the band's guard should apply.
 
@@ -123,7 +125,7 @@ A million slots take under a second. 10,000 fibres of 96 channels take about a s
 
 ## What's proved
 `check` first walks your plan, to find its marked fields and which width, guard, fibres and links each centre has. Then it judges what it found. The judging is proved, and the walk is only tested. So these hold for any values, provided that the walk read your plan correctly:
-- A centre is reported off-grid, and a width as a bad multiple, exactly when the table above says. So are `:no_width`, `:negative`, `:zero` and `:blank_link`.
+- A centre is reported off-grid, and a width as a bad multiple, exactly when the table above says. So are `:no_width`, `:negative`, `:zero`, `:blank_link` and `:padded_link`.
 - Two slots are reported as overlapping exactly when they aren't apart and some frequency is strictly inside both of their guarded intervals.
 - A default width goes to every centre that has no width, and to no other, so none is reported as `:no_width`. The same pairs overlap as if it had been written on those centres. If you give no default, none is assumed.
 - A default width counts as a width in all of these rules. So a report is never empty if it's 0, negative or a bad multiple.
@@ -131,7 +133,7 @@ A million slots take under a second. 10,000 fibres of 96 channels take about a s
 - A reported slot's `links` are the names of the links that it's on, in the plan's order, without the blank ones. `links_shared_with` returns just the names that both slots have, once each.
 - No problem of any kind is listed twice, as long as the walk gives each field a path of its own that isn't empty.
 - Problems are grouped by kind, and overlaps go up the spectrum by where their lower slot starts.
-- If there are no problems, every channel has a centre other than 0 and a width above 0, no link's name is blank, and no two channels are on the same spectrum unless they're apart. So a channel with no fibre and no link is clear of every other, and so are two in the same fibres with any link in common.
+- If there are no problems, every channel has a centre other than 0 and a width above 0, no link's name is blank or has white space at an end, and no two channels are on the same spectrum unless they're apart. So a channel with no fibre and no link is clear of every other, and so are two in the same fibres with any link in common.
 - No arithmetic overflows, and no index is out of range.
 
 Three things are proved of the walk's single steps, though not that it takes the right steps:

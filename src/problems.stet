@@ -53,7 +53,7 @@ pub fn problems_in(found: Findings) -> List<Problem> {
     if found.has_no_path_twice() { fields_with_their_own_paths_differ(found) }
   }
 
-  joined(field_problems(found), overlaps_in(found))
+  joined(joined(field_problems(found), slips_in(found)), overlaps_in(found))
 }
 
 // Keeps the longer list's memory, since either may hold millions of problems.
@@ -66,13 +66,12 @@ fn joined(take front: List<Problem>, take back: List<Problem>) -> List<Problem> 
 }
 
 fn field_problems(found: Findings) -> List<Problem> {
-  claim every problem in result { problem is not :overlap(_, _) }
+  claim every problem in result { rank_of(problem) <= 6 }
   claim reports_off_grid_centres(result, found)
   claim reports_bad_widths(result, found)
   claim reports_unusable_fields(result, found)
   claim reports_zeros(result, found)
   claim reports_blank_links(result, found)
-  claim reports_padded_links(result, found)
   claim is_in_order(result)
   claim if found.has_no_path_twice() { result.all_distinct(problem => problem) } by {
     fields_with_their_own_paths_differ(found)
@@ -95,6 +94,37 @@ fn field_problems(found: Findings) -> List<Problem> {
     + zero_centres.map(channel => Problem.zero(channel.centre))
     + zero_widths.map(width => Problem.zero(width))
     + blank_links.map(mention => Problem.blank_link(mention.link))
+}
+
+// Finds the values that can be used as they're written, but can't be what was meant.
+fn slips_in(found: Findings) -> List<Problem> {
+  claim every problem in result { problem is :padded_link(_) }
+  claim reports_padded_links(result, found)
+  claim is_in_order(result)
+  claim if found.has_no_path_twice() { result.all_distinct(problem => problem) } by {
+    fields_with_their_own_paths_differ(found)
+  }
+
+  padded_links = found.mentions.filter(mention => is_padded(mention.link.name))
+  padded_links.map(mention => Problem.padded_link(mention.link))
+}
+
+// `trim` only knows ASCII, and `unicode.trim` leaves the zero-width characters.
+fn is_padded(name: Str) -> Bool {
+  claim result == (not name.is_blank() and has_blank_end(name))
+
+  if name.is_blank() { return false }
+  var rest = name
+  _ = rest.next_back()
+  first = name.first_chars(1)
+  last = name[rest.size..]
+  proof utf8_chars_cut(name, first.size)
+  proof utf8_chars_cut(name, rest.size)
+  proof utf8_chars_size(name)
+  proof utf8_chars_size(first)
+  prove utf8_chars(first).size == 1
+  prove utf8_chars(last).size == 1
+  first.is_blank() or last.is_blank()
 }
 
 fn overlaps_in(found: Findings) -> List<Problem> {

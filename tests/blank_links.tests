@@ -19,7 +19,7 @@ test "a blank name is quoted as a map's key is" {
 
 test "0, a name with spaces around it and an optional that holds nothing aren't blank" {
   expect check(Service { route: 0 }).is_empty()
-  expect check(Service { route: " A-B " }).is_empty()
+  expect check(Service { route: " A-B " }).map(problem => problem.name) == ["padded_link"]
   expect check(Service<Text?> { route: none }).is_empty()
 }
 

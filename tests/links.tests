@@ -47,7 +47,8 @@ test "a blank name neither sets a slot apart nor is shared" {
 }
 
 test "names match only if they're exactly equal" {
-  expect check(network([["A-B"], ["a-b"], ["B-A"], ["A-B "], ["7"], ["07"]])).is_empty()
+  expect report_on(network([["A-B"], ["a-b"], ["B-A"], ["A-B "], ["7"], ["07"]]))
+    == [`link has white space at an end: services[3].route[0] = "A-B "`]
 }
 
 test "shared names are quoted as a map's keys are" {

@@ -1,6 +1,6 @@
 // Plans with a link whose name has stray white space at an end.
 
-import flexgrid { Plan, check }
+import flexgrid { Link, Plan, Problem, check }
 
 data Service { frequency: Int = 193_100_000, slot: Int = 50_000, route: List<Text> }
 Service is Plan { frequency as :centre, slot as :width, route as :link }
@@ -33,4 +33,31 @@ test "a carriage return or a byte order mark is white space too" {
     "link has white space at an end: services[1].route[0]",
     "link has white space at an end: services[2].route[0]",
   ]
+}
+
+test "white space is the same as for blank names, and is only reported at an end" (char: Char) {
+  expect_reports_for("{char}")
+}
+
+test "so it is for characters of each size, and for those that only look blank" {
+  expect_reports_for(each("\t", "\u{85}", "\u{a0}", "\u{200b}", "\u{2060}", "\u{3000}"))
+  expect_reports_for(each("\u{0}", "à", "\u{ad}", "\u{200e}", "\u{1f600}"))
+}
+
+fn expect_reports_for(char: Str) {
+  names: List<Text> = ["{char}é", "é{char}", "{char}é{char}", "é{char}é"]
+  padded = if char.is_blank() { names[..3] } else { names[..0] }
+  expect check(Service { route: names }) == List.filled_by(padded.size, at => {
+    Problem.padded_link(Link { path: "route[{at}]", name: padded[at] })
+  })
+}
+
+data Span { duct: Text = "X ", services: List<Service> }
+Span is Plan { duct as :link }
+
+test "a padded name is reported once, used or not, and still names a link" {
+  expect check(Span { services: [] }) == [:padded_link(Link { path: "duct", name: "X " })]
+  [:padded_link(_), :overlap(a, b)] =
+    check(Span { services: network([["A"], ["B"]]).services }) else panic("expected two problems")
+  expect a.links_shared_with(b) == ["X "]
 }
