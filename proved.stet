@@ -71,6 +71,14 @@ pub proof fn a_clean_plan_has_no_stray_space(problems: [Problem], found: Finding
   prove not problems.has(:blank_link(link)) and not problems.has(:padded_link(link))
 }
 
+// If a centre in a clean plan was meant to be in the optical bands from O to U, then it wasn't
+// written with its sign or its number of digits wrong.
+pub proof fn a_clean_plan_has_no_mistyped_centre(problems: [Problem], found: Findings, meant: Int) {
+  require is_report_on(problems, found), problems.is_empty()
+  require 178_000_000 <= meant <= 238_000_000
+  claim every channel in found.channels { meant / 10 < channel.centre.mhz < meant * 10 }
+}
+
 // With a default, no centre goes unchecked for want of a width. A default that could hide an
 // overlap never gets a clean report, and no problem is listed twice.
 pub proof fn a_default_hides_nothing(problems: [Problem], found: Findings, mhz: Int) {

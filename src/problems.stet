@@ -26,6 +26,8 @@ pub type Problem =
   // A name that isn't blank begins or ends with white space, so it won't match the one that's
   // meant.
   | padded_link(link: Link)
+  // A centre other than 0 is outside 100 to 400 THz. It hides the real value's overlaps.
+  | out_of_range(centre: Field)
 
 Problem is Shown {
   fn text(self) -> Text {
@@ -39,6 +41,7 @@ Problem is Shown {
       :zero(field) => "centre or width is zero: {field}"
       :blank_link(link) => "link is blank: {link}"
       :padded_link(link) => "link has white space at an end: {link}"
+      :out_of_range(centre) => "centre is outside 100 to 400 THz: {centre}"
     }
   }
 }
@@ -98,8 +101,9 @@ fn field_problems(found: Findings) -> List<Problem> {
 
 // Finds the values that can be used as they're written, but can't be what was meant.
 fn slips_in(found: Findings) -> List<Problem> {
-  claim every problem in result { problem is :padded_link(_) }
+  claim every problem in result { problem is :padded_link(_) | :out_of_range(_) }
   claim reports_padded_links(result, found)
+  claim reports_centres_out_of_range(result, found)
   claim is_in_order(result)
   claim if found.has_no_path_twice() { result.all_distinct(problem => problem) } by {
     fields_with_their_own_paths_differ(found)
@@ -191,6 +195,7 @@ pub spec fn is_report_on(problems: [Problem], found: Findings) -> Bool {
     and reports_zeros(problems, found)
     and reports_blank_links(problems, found)
     and reports_padded_links(problems, found)
+    and reports_centres_out_of_range(problems, found)
     and reports_only_overlaps(problems, found)
     and reports_every_overlap(problems, found)
     and reports_no_overlap_twice(problems, found)
@@ -246,6 +251,14 @@ spec fn reports_padded_links(problems: [Problem], found: Findings) -> Bool {
 spec fn has_blank_end(name: Str) -> Bool {
   chars = utf8_chars(name)
   chars.size > 0 and (is_blank_char(chars[0]) or is_blank_char(chars[chars.size - 1]))
+}
+
+spec fn reports_centres_out_of_range(problems: [Problem], found: Findings) -> Bool {
+  every centre: Field {
+    is_outside = centre.mhz != 0 and (centre.mhz < 100_000_000 or centre.mhz > 400_000_000)
+    problems.has(:out_of_range(centre))
+      == (found.channels.any(channel => channel.centre == centre) and is_outside)
+  }
 }
 
 // The channels at these positions have to be reported as overlapping.
@@ -337,7 +350,8 @@ spec fn rank_of(problem: Problem) -> Int {
     :zero(_) => 5
     :blank_link(_) => 6
     :padded_link(_) => 7
-    :overlap(_, _) => 8
+    :out_of_range(_) => 8
+    :overlap(_, _) => 9
   }
 }
 

@@ -163,6 +163,7 @@ fn expected_of(site: Site, default_width: Int? = none) -> List<Problem> {
     + unsized.map(((centre, _)) => Problem.no_width(centre))
     + model.sizes.filter_map(sizes => Problem.negative(try sizes.guard))
     + centres.filter(centre => centre.mhz == 0).map(centre => Problem.zero(centre))
+    + centres.filter(centre => centre.mhz != 0).map(centre => Problem.out_of_range(centre))
     + every_pair(slots)
 }
 

@@ -100,13 +100,17 @@ fn model(node: Node, default_mhz: Int? = none) -> List<Problem> {
   bad_widths = widths.filter_map(width => width).filter(width => width.mhz % 12_500 != 0)
   negative = (widths + guards).filter_map(size => size).filter(size => size.mhz < 0)
   zeros = (centres + widths).filter_map(field => field).filter(field => field.mhz == 0)
+  outside = centres.filter_map(centre => centre).filter(centre => is_outside(centre.mhz))
   off_grid
     + bad_widths.map(width => Problem.bad_width(width))
     + no_width
     + negative.map(size => Problem.negative(size))
     + zeros.map(field => Problem.zero(field))
+    + outside.map(centre => Problem.out_of_range(centre))
     + overlaps(covers)
 }
+
+fn is_outside(mhz: Int) -> Bool { mhz != 0 and (mhz < 100_000_000 or mhz > 400_000_000) }
 
 // Goes up the spectrum, and pairs each slot with those that start after it.
 fn overlaps(covers: [Cover]) -> List<Problem> {
@@ -126,8 +130,12 @@ fn overlaps(covers: [Cover]) -> List<Problem> {
 
 fn summary(problem: Problem) -> Text {
   match problem {
-    :off_grid(field) | :bad_width(field) | :no_width(field) | :negative(field) | :zero(field) =>
-      "{problem.name} {field.path}"
+    :off_grid(field)
+      | :bad_width(field)
+      | :no_width(field)
+      | :negative(field)
+      | :zero(field)
+      | :out_of_range(field) => "{problem.name} {field.path}"
     :blank_link(link) | :padded_link(link) => "{problem.name} {link.path}"
     :overlap(a, b) => "overlap {a.centre.path} {b.centre.path}"
   }
@@ -167,6 +175,15 @@ test "so it does for every way that two channels can get their widths" {
   expect check(node, default_width) == model(node, default_width)
 }
 
+fn is_not_overlap(problem: Problem) -> Bool { problem is not :overlap(_, _) }
+
+// The model only looks for overlaps near 0 and 193.1 THz.
+test "a plan of any centres has the model's other problems" (centres: List<i32>) {
+  channels = centres.map(centre => Channel { centre, width: none, guard: none })
+  node = Node { degrees: [[Band { channels, width: 50_000, guard: none }]] }
+  expect check(node).filter(is_not_overlap) == model(node).filter(is_not_overlap)
+}
+
 // Writes a width on each channel that gets none from the plan.
 fn with_width_written(take node: Node, mhz: Int) -> Node {
   for edit bands in node.degrees {
@@ -190,9 +207,12 @@ test "a default of any size overlaps just as it would if it were written" (node:
 
 fn fields_in(problem: Problem) -> List<Field?> {
   match problem {
-    :off_grid(field) | :bad_width(field) | :no_width(field) | :negative(field) | :zero(field) => [
-      field,
-    ]
+    :off_grid(field)
+      | :bad_width(field)
+      | :no_width(field)
+      | :negative(field)
+      | :zero(field)
+      | :out_of_range(field) => [field]
     :blank_link(_) | :padded_link(_) => []
     :overlap(a, b) => [a.centre, a.width, a.guard, b.centre, b.width, b.guard]
   }
