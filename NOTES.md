@@ -11,7 +11,7 @@
 4. Each overlapping pair is reported once, however many links it shares, and so is every other problem.
 5. Every reported path names a field that exists in the checked value, and comes with that field's value. No two fields have the same path. The default width is reported with no path: its `path` is empty, which no field's is.
 6. A marked field is never passed over in silence. Unless the operator skips the field that it's in, it's checked, or the plan's type is refused when the program is built.
-7. In a plan with no problems, every channel has a centre other than 0 and a width above 0, no link's name is blank or padded, and no two channels are on the same spectrum unless they're apart.
+7. In a plan with no problems, every channel has a centre from 100 to 400 THz and a width above 0, no link's name is blank or padded, and no two channels are on the same spectrum unless they're apart.
 8. A field is reported as zero exactly when it's a centre or a width that holds 0, and only once. So is a default width of 0.
 9. A link's name is reported as blank exactly when it's empty or all white space, used or not. It names no link.
 10. The marks `fibres` and `link` affect only overlaps, and blank and padded names. In a plan with neither, all the slots are compared.
@@ -19,6 +19,7 @@
 12. A centre that takes the default width overlaps just the slots that it would if that width were written on it.
 13. The default width is optional, and a check that's given none assumes none.
 14. A link's name is reported as padded exactly when it isn't blank, but begins or ends with white space, used or not. It still names a link, as written.
+15. A centre is reported as out of range exactly when it isn't 0, and is below 100,000,000 or above 400,000,000 MHz. It's still checked against the grid and for overlaps, as written.
 
 ## Other rules
 - Every item of a collection that's marked `fibres` is a fibre of its own, even if another item, or another collection's, has the same name or key.
@@ -30,12 +31,12 @@
 - A guard is added in full on each side, and neighbours don't share one. So two neighbours need the sum of their guards between them.
 - The nearest width or guard replaces those further out, even if it's 0. So a channel whose guard is 0 has none, and one whose width is 0 is reported as a zero, and not as having no width.
 - A negative width or guard, a centre with no width, and a centre or a width of 0 can each hide a real overlap, so each is reported, as its own kind of problem. A guard of 0 is fine.
-- Problems come in this order: off-grid centres, bad widths, centres with no width, negative fields, zeros, blank links, padded links, and then overlaps from the low end of the spectrum up. An overlap names first the slot that's earlier in the plan.
+- Problems come in this order: off-grid centres, bad widths, centres with no width, negative fields, zeros, blank links, padded links, centres out of range, and then overlaps from the low end of the spectrum up. An overlap names first the slot that's earlier in the plan.
 - Within a kind, centres and links are in the plan's order. So are widths and guards, except that a record's own come after those of the records inside it, negative widths come before negative guards, and centres of 0 come before widths of 0. The default width comes after the plan's own widths. Overlaps go by the slot whose guarded interval starts lower, and then by the other. Slots that start together go by the plan's order.
 - A width or a guard that several slots share is reported once, and is checked even if no slot uses it.
 - A slot whose centre or width is reported still takes part in overlaps, with the values as written.
 - A centre of 0 is on the grid, and a width of 0 is a whole multiple. A guarded interval that's a single point, or that negative values turn inside out, overlaps nothing.
-- A guard needn't be a multiple of anything, and a centre needn't be in any optical band.
+- A guard needn't be a multiple of anything.
 - An optional that's none counts as absent, so it isn't a zero or a blank link, and a width or a guard further out applies, or else the default width.
 - A path starts inside the checked value. It has `.name` for a field or a variant's case, `.0` for an unnamed part of a tuple or of a case with several values, `[2]` for a position in a collection (a Set's too), and `["east"]` for a Map's key, as that key prints. Optionals and wrappers add nothing.
 - If two of a Map's keys print alike, or one prints as another followed by `]`, every key of that Map gets its position too, counted from 0, as in `[#2: shelf 1]`.

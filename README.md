@@ -106,8 +106,11 @@ Two slots are **apart** if each is inside a fibre that the other isn't in, or if
 | `:zero(field)` | A centre or a width is 0, as a blank cell often becomes, which hides the overlaps that its real value would show. |
 | `:blank_link(link)` | The Link's name is empty or all white space, so it names no link. |
 | `:padded_link(link)` | The Link's name isn't blank, but begins or ends with white space. |
+| `:out_of_range(centre)` | A centre other than 0 is below 100,000,000 or above 400,000,000 MHz, as one with an extra zero, a minus sign or the wrong unit is. |
 
-An empty list promises that every channel has a centre other than 0 that's on the grid, and a width above 0 that's a whole multiple. No link's name is blank, or has white space at an end. No two channels are on the same spectrum, even once their guards are added, unless they're apart. That goes by the fibres, the links and any default width as you wrote them, which it can't check against the real network.
+An empty list promises that every channel has a centre from 100 to 400 THz that's on the grid, and a width above 0 that's a whole multiple. No link's name is blank, or has white space at an end. No two channels are on the same spectrum, even once their guards are added, unless they're apart. That goes by the fibres, the links and any default width as you wrote them, which it can't check against the real network.
+
+A centre that's out of range is still checked against the grid and for overlaps, as written, so its real overlaps only show once you've mended it. A wrong centre that's in range and on the grid isn't caught, such as 139,100,000 for 193,100,000, even if it's outside every optical band. Widths and guards have no such range, so a guard that's written in gigahertz isn't caught either.
 
 A guard of 0 isn't a problem, and it replaces any guard further out. So load a blank guard as none if the band's guard should apply.
 
@@ -125,7 +128,7 @@ A million slots take under a second. 10,000 fibres of 96 channels take about a s
 
 ## What's proved
 `check` first walks your plan, to find its marked fields and which width, guard, fibres and links each centre has. Then it judges what it found. The judging is proved, and the walk is only tested. So these hold for any values, provided that the walk read your plan correctly:
-- A centre is reported off-grid, and a width as a bad multiple, exactly when the table above says. So are `:no_width`, `:negative`, `:zero`, `:blank_link` and `:padded_link`.
+- A centre is reported off-grid, and a width as a bad multiple, exactly when the table above says. So are `:no_width`, `:negative`, `:zero`, `:blank_link`, `:padded_link` and `:out_of_range`.
 - Two slots are reported as overlapping exactly when they aren't apart and some frequency is strictly inside both of their guarded intervals.
 - A default width goes to every centre that has no width, and to no other, so none is reported as `:no_width`. The same pairs overlap as if it had been written on those centres. If you give no default, none is assumed.
 - A default width counts as a width in all of these rules. So a report is never empty if it's 0, negative or a bad multiple.
@@ -133,7 +136,7 @@ A million slots take under a second. 10,000 fibres of 96 channels take about a s
 - A reported slot's `links` are the names of the links that it's on, in the plan's order, without the blank ones. `links_shared_with` returns just the names that both slots have, once each.
 - No problem of any kind is listed twice, as long as the walk gives each field a path of its own that isn't empty.
 - Problems are grouped by kind, and overlaps go up the spectrum by where their lower slot starts.
-- If there are no problems, every channel has a centre other than 0 and a width above 0, no link's name is blank or has white space at an end, and no two channels are on the same spectrum unless they're apart. So a channel with no fibre and no link is clear of every other, and so are two in the same fibres with any link in common.
+- If there are no problems, every channel has a centre from 100 to 400 THz and a width above 0, no link's name is blank or has white space at an end, and no two channels are on the same spectrum unless they're apart. So a channel with no fibre and no link is clear of every other, and so are two in the same fibres with any link in common.
 - No arithmetic overflows, and no index is out of range.
 
 Three things are proved of the walk's single steps, though not that it takes the right steps:

@@ -4,8 +4,8 @@ import ./src/findings { Channel, Findings, Run }
 import ./src/problems { Problem, clash, is_report_on }
 import ./src/slots { Field, Link, Slot, spans_overlap_when_slots_do }
 
-// If there are no problems, every channel has a centre other than 0 and a width above 0, and no two
-// signals are on the same spectrum unless they're apart. `check` claims the first of the two
+// If there are no problems, every channel has a centre from 100 to 400 THz and a width above 0, and
+// no two signals are on the same spectrum unless they're apart. `check` claims the first of the two
 // requirements.
 pub proof fn a_clean_plan_has_no_clash(problems: [Problem], found: Findings) {
   require is_report_on(problems, found), problems.is_empty()
@@ -117,7 +117,9 @@ spec fn holds(channels: Run?, at: Int) -> Bool {
 }
 
 spec fn is_filled_in(channel: Channel) -> Bool {
-  channel.centre.mhz != 0 and channel.width is some(width) and width.mhz > 0
+  100_000_000 <= channel.centre.mhz <= 400_000_000
+    and channel.width is some(width)
+    and width.mhz > 0
 }
 
 spec fn keep_clear(a: Channel, b: Channel) -> Bool {

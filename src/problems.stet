@@ -110,7 +110,12 @@ fn slips_in(found: Findings) -> List<Problem> {
   }
 
   padded_links = found.mentions.filter(mention => is_padded(mention.link.name))
+  out_of_range = found.channels.filter(channel => {
+    channel.centre.mhz != 0 and not grid.is_in_range(channel.centre.mhz)
+  })
+
   padded_links.map(mention => Problem.padded_link(mention.link))
+    + out_of_range.map(channel => Problem.out_of_range(channel.centre))
 }
 
 // `trim` only knows ASCII, and `unicode.trim` leaves the zero-width characters.

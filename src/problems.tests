@@ -43,7 +43,7 @@ test "a centre with no width is reported, and still checked against the grid" {
   centre = Field { path: "centre", mhz: 1 }
   var found = Findings.new()
   found.add_centre(centre)
-  expect problems_in(found) == [:off_grid(centre), :no_width(centre)]
+  expect problems_in(found) == [:off_grid(centre), :no_width(centre), :out_of_range(centre)]
 }
 
 test "each kind of problem prints with its paths and values" {

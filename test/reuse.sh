@@ -28,7 +28,8 @@ fn report(name: Str, network: Network) {
   start = Clock.monotonic()
   problems = check(network)
   if Clock.monotonic() - start > 20s { Console.print("too slow") }
-  Console.print("{name}: {problems.size}")
+  too_high = problems.count(problem => problem is :out_of_range(_))
+  Console.print("{name}: {too_high} out of range, {problems.size - too_high} more")
   for problem in problems {
     if problem is :overlap(a, b) {
       Console.print("{a.centre.path} {b.centre.path} {a.links_shared_with(b)}")
@@ -45,7 +46,8 @@ fn main() {
   report("fibres", Network { fibres })
   report("services", Network { others: services })
 
-  // These are outside every fibre and on no link, so nothing sets them apart.
+  // These are outside every fibre and on no link, so nothing sets them apart. Only 4,078 of them
+  // fit below 400 THz.
   loose = List.filled_by(100_000, at => Service { frequency: frequency(96 + at) })
   report("fibres and loose slots", Network { fibres, others: loose })
 
@@ -61,11 +63,11 @@ END
 stet build >log 2>&1 || { cat log; exit 1; }
 
 cat >expected <<'END'
-fibres: 0
-services: 0
-fibres and loose slots: 0
-planes: 0
-services, loose slots and a stray: 1
+fibres: 0 out of range, 0 more
+services: 0 out of range, 0 more
+fibres and loose slots: 95922 out of range, 0 more
+planes: 0 out of range, 0 more
+services, loose slots and a stray: 95922 out of range, 1 more
 others[97].frequency others[300000].frequency ["link 5", "link 7"]
 END
 

@@ -255,5 +255,8 @@ test "a plan of 20,000 slots has just the one overlap that was put in it" {
 
   channels[0].guard = 6_251
   problems = check(Band { channels, width: 50_000, guard: 6_250 })
-  expect problems.map(summary) == ["overlap channels[0].centre channels[17679].centre"]
+  too_high = List.filled_by(20_000, at => at).filter(at => channels[at].centre > 400_000_000)
+  expect problems.map(summary)
+    == too_high.map(at => "out_of_range channels[{at}].centre")
+      + ["overlap channels[0].centre channels[17679].centre"]
 }

@@ -52,8 +52,10 @@ test "a flat plan reports each problem with its paths and values" {
 
 test "a plan may be empty, a list or a single record" {
   expect check(Flat { channels: [] }).is_empty()
-  expect check([Channel { centre: 1 }].list()) == [:off_grid(field("[0].centre", 1))]
-  expect check(Channel { centre: 1 }) == [:off_grid(field("centre", 1))]
+  expect check([Channel { centre: 1 }].list())
+    == [:off_grid(field("[0].centre", 1)), :out_of_range(field("[0].centre", 1))]
+  expect check(Channel { centre: 1 })
+    == [:off_grid(field("centre", 1)), :out_of_range(field("centre", 1))]
 }
 
 test "a band's guard makes slots that only touched overlap" {
