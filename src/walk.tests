@@ -237,6 +237,20 @@ test "only a collection of parts that can hold centres can be fibres" {
   expect record_refusal<Cable<Distinct<Map<Text, List<Tone?>>>?>>() == "accepted"
 }
 
+const one_at_most = "`Cable.value` is marked as fibres, but an item can't hold two centres, so the mark would turn off their overlaps. If the items share a fibre, remove the mark. If they don't, make each a list of channels."
+
+type Port = dark | lit(Tone)
+data Duplex { east: Tone, west: Tone }
+
+test "single channels can't be marked as fibres" {
+  expect record_refusal<Cable<List<Tone>>>() == one_at_most
+  expect record_refusal<Cable<Map<Text, Tone>>>() == one_at_most
+  expect record_refusal<Cable<List<Tone?>>>() == one_at_most
+  expect record_refusal<Cable<List<Port>>>() == one_at_most
+  expect record_refusal<Cable<List<List<Tone>>>>() == "accepted"
+  expect record_refusal<Cable<List<Duplex>>>() == "accepted"
+}
+
 type Usd = Decimal(2)
 
 data Label<T> { value: T }

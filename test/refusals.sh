@@ -80,6 +80,9 @@ Shelf is Plan { degree as :fibres }'
 refused '`Shelf.names` is marked as fibres' 'data Shelf { tone: Tone, names: List<Text> }
 Shelf is Plan { names as :fibres }'
 
+refused '`Shelf.tones` is marked as fibres, but an item' 'data Shelf { tones: List<Tone> }
+Shelf is Plan { tones as :fibres }'
+
 hop='data Hop { name: Text }
 Hop is Plan { name as :link }'
 
