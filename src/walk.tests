@@ -251,6 +251,89 @@ test "single channels can't be marked as fibres" {
   expect record_refusal<Cable<List<Duplex>>>() == "accepted"
 }
 
+type Either<T> = left(T) | right(T)
+type Both<T> = neither | both(T, T)
+
+// Each of these items can hold just what one T can.
+fn fibres_of_one<T: Plan + Key + Copy + Owned>() -> List<Text> {
+  [
+    record_refusal<Cable<List<T>>>(),
+    record_refusal<Cable<Slice<T>>>(),
+    record_refusal<Cable<[T; 2]>>(),
+    record_refusal<Cable<Deque<T>>>(),
+    record_refusal<Cable<Set<T>>>(),
+    record_refusal<Cable<Distinct<Map<Int, T>>?>>(),
+    record_refusal<Cable<List<Record<T>>>>(),
+    record_refusal<Cable<List<(List<Int>, Filter, T)>>>(),
+    record_refusal<Cable<List<Either<T>>>>(),
+    record_refusal<Cable<List<Box<T>?>>>(),
+    record_refusal<Cable<List<Frozen<T>>>>(),
+    record_refusal<Cable<List<Distinct<T>>>>(),
+    record_refusal<Cable<Slice<Read<T>>>>(),
+    record_refusal<Cable<List<[T; 1]>>>(),
+    record_refusal<Cable<List<([T; 0], T)>>>(),
+  ]
+}
+
+// Each of these can hold two Ts at once.
+fn fibres_of_two<T: Plan + Key + Copy + Owned>() -> List<Text> {
+  [
+    record_refusal<Cable<List<(T, T)>>>(),
+    record_refusal<Cable<List<(Record<T>, Case<T>)>>>(),
+    record_refusal<Cable<List<Both<T>>>>(),
+    record_refusal<Cable<List<[T; 2]>>>(),
+    record_refusal<Cable<List<List<T>>>>(),
+    record_refusal<Cable<Slice<Slice<T>>>>(),
+    record_refusal<Cable<List<Deque<T>>>>(),
+    record_refusal<Cable<List<Set<T>>>>(),
+    record_refusal<Cable<List<Map<Int, T>>>>(),
+  ]
+}
+
+fn expect_room_for_one<T: Plan + Key + Copy + Owned>() {
+  expect fibres_of_one<T>().all(text => text == one_at_most)
+  expect fibres_of_two<T>().all(text => text == "accepted")
+}
+
+fn expect_room_for_two<T: Plan + Key + Copy + Owned>() {
+  expect (fibres_of_one<T>() + fibres_of_two<T>()).all(text => text == "accepted")
+}
+
+type Tuning = fixed(Int) | tunable(Int?)
+Tuning is Plan { fixed as :centre, tunable as :centre }
+
+test "fibres are accepted just when an item can hold two centres at once, whatever holds them" {
+  expect_room_for_one<Tone>()
+  expect_room_for_one<Tuning>()
+  expect_room_for_one<Holder<Distinct<Int>>>()
+  expect_room_for_one<Holder<[Int; 1]>>()
+  expect_room_for_two<Duplex>()
+  expect_room_for_two<Holder<List<Int>>>()
+  expect_room_for_two<(Holder<Distinct<Int>>, Holder<Distinct<Int>?>)>()
+  expect_room_for_two<Cable<List<Duplex>>>()
+}
+
+// However long one of these is, it ends in one tone.
+type Patched = patch(Patched) | end(Tone)
+
+// These can hold two, but only by going round their loops.
+data Train { tone: Tone, next: Train? }
+type Tree = fork(Tree, Tree) | leaf(Tone)
+type Trunk = tone(Tone) | bough(Bough)
+type Bough = trunk(Trunk) | twig(Twig)
+data Twig { left: Bough, right: Bough }
+type Tail = distinct Box<(Tone, Tail)>?
+
+test "so they are when the item's type contains itself" {
+  expect_room_for_one<Patched>()
+  expect_room_for_one<(RecordLoop, Tone)>()
+  expect_room_for_two<Train>()
+  expect_room_for_two<Tree>()
+  expect_room_for_two<Trunk>()
+  expect record_refusal<Cable<List<Tail>>>() == "accepted"
+  expect record_refusal<Cable<MarkedLoop>>() == "accepted"
+}
+
 type Usd = Decimal(2)
 
 data Label<T> { value: T }
