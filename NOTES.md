@@ -20,9 +20,11 @@
 13. The default width is optional, and a check that's given none assumes none.
 14. A link's name is reported as padded exactly when it isn't blank, but begins or ends with white space, used or not. It still names a link, as written.
 15. A centre is reported as out of range exactly when it isn't 0, and is below 100,000,000 or above 400,000,000 MHz. It's still checked against the grid and for overlaps, as written.
+16. `fibres` is refused when the program is built, unless an item's type can hold two or more centres at once.
 
 ## Other rules
 - Every item of a collection that's marked `fibres` is a fibre of its own, even if another item, or another collection's, has the same name or key.
+- For `fibres`, an item's room goes by its type's shape, and a `where` plays no part. A record's fields add up, a variant has its fullest case's, an array goes by its size, and any other collection can hold two.
 - `link` may go on a collection of collections of names, such as a list of routes. The slot is on every link in it.
 - A hop that can hold a centre, such as one with an optional regenerator, keeps its link for its own centres, even if it has none. Its service isn't on that link.
 - A link's name may be a Text, a Str, an integer of any size or an index type. A wrapper's own way of printing plays no part, and a negative number keeps its sign.

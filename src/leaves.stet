@@ -42,7 +42,9 @@ every Markable is Plan {
     Sizing {}
   }
 
-  fn survey(edit _seen: Set<Text>) -> Contents { Contents { is_integer: true, is_name: true } }
+  fn survey(edit _seen: Seen) -> Contents {
+    Contents { is_integer: true, is_name: true, room: Room { integers: 1 } }
+  }
 }
 
 // A type that can only be marked as a link.
@@ -82,7 +84,7 @@ every Naming is Plan {
     Sizing {}
   }
 
-  fn survey(edit _seen: Set<Text>) -> Contents { Contents { is_name: true } }
+  fn survey(edit _seen: Seen) -> Contents { Contents { is_name: true } }
 }
 
 // A type that can't be marked, and has nothing inside it that can.
@@ -98,5 +100,5 @@ every Decimal is Ignored {}
 
 every Ignored is Plan {
   fn walk(self, _mark: Mark?, _path: Str, edit _found: Findings) -> Sizing { Sizing {} }
-  fn survey(edit _seen: Set<Text>) -> Contents { Contents {} }
+  fn survey(edit _seen: Seen) -> Contents { Contents {} }
 }

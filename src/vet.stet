@@ -71,7 +71,7 @@ fn vet_key<K: Plan>() {
 fn vet_part<F: Plan>(name: Str, place: Place, mark: Mark?, edit offered: Set<Mark>) {
   var contents = contents_of<F>()
   if mark is some(own) {
-    if unmet_need(own, contents) is some(need) { fail refusal(name, place, need) }
+    if unmet_need<F>(own, contents) is some(need) { fail refusal(name, place, need) }
     contents.marks.add(own)
   }
 
@@ -97,13 +97,15 @@ fn vet_part<F: Plan>(name: Str, place: Place, mark: Mark?, edit offered: Set<Mar
 }
 
 // Returns what a field with this mark has to hold, if it doesn't.
-fn unmet_need(mark: Mark, contents: Contents) -> Text? {
+fn unmet_need<F: Plan>(mark: Mark, contents: Contents) -> Text? {
   match mark {
     :centre | :width | :guard => if not contents.is_integer {
       return "is marked as a {mark}, so it has to hold whole megahertz, in an Int, i32, u32, i16 or u16."
     }
     :fibres => if not (contents.is_collection and contents.marks.has(:centre)) {
       return "is marked as fibres, so it has to be a collection of parts that can hold centres."
+    } else if not has_room_for_two_per_item<F>() {
+      return "is marked as fibres, but an item can't hold two centres, so the mark would turn off their overlaps. If the items share a fibre, remove the mark. If they don't, make each a list of channels."
     }
     :link => if not contents.is_name {
       return "is marked as a link, so it has to hold text or a whole number, or a collection of them."

@@ -32,9 +32,9 @@ pub trait Plan reads {
   // apply. `mark` is that of the field that the value is in.
   internal walk(self, mark: Mark?, path: Str, edit found: Findings) -> Sizing uses nothing
 
-  // Says what values of the type can hold. `seen` has the names of the types that the survey has
-  // already counted, so that it ends on a type that contains itself.
-  internal survey(edit seen: Set<Text>) -> Contents uses nothing
+  // Says what values of the type can hold. `seen` has the types that the survey has already
+  // counted, so that it ends on a type that contains itself.
+  internal survey(edit seen: Seen) -> Contents uses nothing
 }
 
 // A width and a guard that haven't been given to any centres yet.
@@ -89,16 +89,15 @@ every record of Plan is Plan {
     settle<Self>(sizing, start, edit found)
   }
 
-  fn survey(edit seen: Set<Text>) -> Contents {
+  fn survey(edit seen: Seen) -> Contents {
+    if seen.meet(Self.facts.full_name) is some(room) { return Contents { room } }
     var contents = Contents {}
-    if seen.has(Self.facts.full_name) { return contents }
-    seen.add(Self.facts.full_name)
     for part<F> in Self {
       name = part_path(Self.facts.name, part.name, part.index)
       contents.add_part(F.survey(edit seen), name, part.note)
     }
 
-    contents
+    seen.finish(Self.facts.full_name, contents)
   }
 }
 
@@ -128,16 +127,17 @@ every variant of Plan is Plan {
     settle<Self>(sizing, start, edit found)
   }
 
-  fn survey(edit seen: Set<Text>) -> Contents {
+  fn survey(edit seen: Seen) -> Contents {
+    if seen.meet(Self.facts.full_name) is some(room) { return Contents { room } }
     var contents = Contents {}
-    if seen.has(Self.facts.full_name) { return contents }
-    seen.add(Self.facts.full_name)
     for case in Self {
       name = "{Self.facts.name}.{case.name}"
-      for part<F> in case { contents.add_part(F.survey(edit seen), name, case.note) }
+      var values = Contents {}
+      for part<F> in case { values.add_part(F.survey(edit seen), name, case.note) }
+      contents.add_case(values)
     }
 
-    contents
+    seen.finish(Self.facts.full_name, contents)
   }
 }
 
@@ -149,12 +149,11 @@ every wrapper of Plan is Plan {
     sizing
   }
 
-  fn survey(edit seen: Set<Text>) -> Contents {
+  fn survey(edit seen: Seen) -> Contents {
+    if seen.meet(Self.facts.full_name) is some(room) { return Contents { room } }
     var contents = Contents {}
-    if seen.has(Self.facts.full_name) { return contents }
-    seen.add(Self.facts.full_name)
     for part<F> in Self { contents = F.survey(edit seen) }
-    contents
+    seen.finish(Self.facts.full_name, contents)
   }
 }
 
@@ -163,7 +162,7 @@ Optional<T: Plan> is Plan {
     if self is some(value) { value.walk(mark, path, edit found) } else { Sizing {} }
   }
 
-  fn survey(edit seen: Set<Text>) -> Contents { T.survey(edit seen) }
+  fn survey(edit seen: Seen) -> Contents { T.survey(edit seen) }
 }
 
 Read<T: Plan> is Plan {
@@ -171,7 +170,7 @@ Read<T: Plan> is Plan {
     T.walk(self, mark, path, edit found)
   }
 
-  fn survey(edit seen: Set<Text>) -> Contents { T.survey(edit seen) }
+  fn survey(edit seen: Seen) -> Contents { T.survey(edit seen) }
 }
 
 List<T: Plan> is Plan {
@@ -179,7 +178,7 @@ List<T: Plan> is Plan {
     walk_items(self, mark, path, edit found)
   }
 
-  fn survey(edit seen: Set<Text>) -> Contents { T.survey(edit seen).collected() }
+  fn survey(edit seen: Seen) -> Contents { T.survey(edit seen).collected() }
 }
 
 Slice<T: Plan> is Plan {
@@ -187,7 +186,7 @@ Slice<T: Plan> is Plan {
     walk_items(self, mark, path, edit found)
   }
 
-  fn survey(edit seen: Set<Text>) -> Contents { T.survey(edit seen).collected() }
+  fn survey(edit seen: Seen) -> Contents { T.survey(edit seen).collected() }
 }
 
 Array<T: Plan, n> is Plan {
@@ -195,7 +194,7 @@ Array<T: Plan, n> is Plan {
     walk_items(self, mark, path, edit found)
   }
 
-  fn survey(edit seen: Set<Text>) -> Contents { T.survey(edit seen).collected() }
+  fn survey(edit seen: Seen) -> Contents { T.survey(edit seen).collected(up_to_two(n)) }
 }
 
 Deque<T: Plan> is Plan {
@@ -204,7 +203,7 @@ Deque<T: Plan> is Plan {
     Sizing {}
   }
 
-  fn survey(edit seen: Set<Text>) -> Contents { T.survey(edit seen).collected() }
+  fn survey(edit seen: Seen) -> Contents { T.survey(edit seen).collected() }
 }
 
 Set<T: Plan + Copy> is Plan {
@@ -212,7 +211,7 @@ Set<T: Plan + Copy> is Plan {
     walk_items(@keys(), mark, path, edit found)
   }
 
-  fn survey(edit seen: Set<Text>) -> Contents { T.survey(edit seen).collected() }
+  fn survey(edit seen: Seen) -> Contents { T.survey(edit seen).collected() }
 }
 
 Map<K: Plan + Shown + Copy, V: Plan> is Plan {
@@ -225,7 +224,7 @@ Map<K: Plan + Shown + Copy, V: Plan> is Plan {
     Sizing {}
   }
 
-  fn survey(edit seen: Set<Text>) -> Contents { V.survey(edit seen).collected() }
+  fn survey(edit seen: Seen) -> Contents { V.survey(edit seen).collected() }
 }
 
 fn walk_items<T: Plan>(items: [T], mark: Mark?, path: Str, edit found: Findings) -> Sizing {

@@ -64,7 +64,7 @@ test "a channel in an outer fibre is compared with the fibres inside that, and n
 }
 
 test "the items of two collections are all separate fibres" {
-  cable = Cable { cores: [Channel {}] }
+  cable = Cable { cores: [[Channel {}].list()] }
   expect check((cable, cable)).is_empty()
 }
 
@@ -90,10 +90,10 @@ test "every kind of collection makes its outer items fibres, even if it's option
   expect overlaps_in(Cable { cores: Bundle(both) }) == expected
 }
 
-type Duct = shared(List<Channel>) | split(List<Channel>)
+type Duct = shared(List<Channel>) | split(List<List<Channel>>)
 Duct is Plan { split as :fibres }
 
 test "a variant's case can be marked as fibres" {
-  expect check(Duct.split([Channel {}, Channel {}])).is_empty()
+  expect check(Duct.split([[Channel {}], [Channel {}]])).is_empty()
   expect overlaps_in(Duct.shared([Channel {}, Channel {}])) == ["shared[0] and shared[1]"]
 }
