@@ -353,6 +353,15 @@ test "only text or whole numbers can be links" {
   expect record_refusal<Label<Box<Map<Bool, List<Text?>>>>>() == "accepted"
 }
 
+const on_a_map = "`Label.value` is marked as a link, but a Map's names could be its keys or its values. Mark a list of the names instead, or leave the Map unmarked and make its values records that mark their own names."
+
+test "a map can't be marked as a link" {
+  expect record_refusal<Label<Map<Text, Int>>>() == on_a_map
+  expect record_refusal<Label<Map<Int, Text>>>() == on_a_map
+  expect record_refusal<Label<Map<Text, Int>?>>() == on_a_map
+  expect record_refusal<Label<List<Map<Text, Int>>>>() == on_a_map
+}
+
 type Leg = lit(Tone) | dark(Text)
 Leg is Plan { dark as :link }
 

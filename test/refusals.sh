@@ -73,6 +73,9 @@ Shelf is Plan { lit as :link }'
 refused '`Shelf.tone` is marked as a link' 'data Shelf { tone: Tone }
 Shelf is Plan { tone as :link }'
 
+refused '`Shelf.route` is marked as a link, but a Map' 'data Shelf { tone: Tone, route: Map<Text, Int> }
+Shelf is Plan { route as :link }'
+
 refused '`Shelf.degree` is marked as fibres' 'data Degree { tones: List<Tone> }
 data Shelf { degree: Degree }
 Shelf is Plan { degree as :fibres }'

@@ -97,6 +97,14 @@ test "an empty span's link stays in that span" {
   expect check(Spans { spans }).is_empty()
 }
 
+data Mapped { frequency: Int = 193_100_000, slot: Int = 50_000, route: Map<Int, Hop> }
+Mapped is Plan { frequency as :centre, slot as :width }
+
+test "a map of hops gives the links that its hops mark" {
+  services = [80, 81].map(port => Mapped { route: Map.of_pairs([(port, Hop { name: "A-B" })]) })
+  expect report_on(services) == [`[0] and [1] on "A-B"`]
+}
+
 data Regenerated { name: Text, regenerator: Int? = none }
 Regenerated is Plan { name as :link, regenerator as :centre }
 
