@@ -362,6 +362,41 @@ test "a map can't be marked as a link" {
   expect record_refusal<Label<List<Map<Text, Int>>>>() == on_a_map
 }
 
+type Path<T> = unrouted | routed(T)
+Path<T: Plan> is Plan { routed as :link }
+
+// Marks a T as a link, inside each kind of type that the mark reaches through.
+fn links_around<T: Plan + Copy + Owned>() -> List<Text> {
+  [
+    record_refusal<Label<T>>(),
+    record_refusal<Label<T?>>(),
+    record_refusal<Label<Box<T>>>(),
+    record_refusal<Label<Frozen<T>>>(),
+    record_refusal<Label<Distinct<T>>>(),
+    record_refusal<Label<Read<T>>>(),
+    record_refusal<Label<List<T>>>(),
+    record_refusal<Label<Slice<T>>>(),
+    record_refusal<Label<[T; 2]>>(),
+    record_refusal<Label<Deque<T>>>(),
+    variant_refusal<Path<T>>().replace("Path.routed", "Label.value"),
+  ]
+}
+
+type Short = Map<Text, Text> where it.size < 9
+
+test "a link reaches names through any kind of type but a map, however deep that is" {
+  accepted = links_around<Text>() + links_around<Set<Int>>() + links_around<Box<List<Text?>>>()
+  expect accepted.all(text => text == "accepted")
+
+  refused = links_around<Map<Text, Int>>()
+    + links_around<Map<Text, Bool>>()
+    + links_around<Map<Int, Label<Text>>>()
+    + links_around<Box<List<Map<Int, List<Text>>?>>>()
+    + links_around<Short>()
+    + links_around<MapLoop>()
+  expect refused.all(text => text == on_a_map)
+}
+
 type Leg = lit(Tone) | dark(Text)
 Leg is Plan { dark as :link }
 
