@@ -21,6 +21,7 @@
 14. A link's name is reported as padded exactly when it isn't blank, but begins or ends with white space, used or not. It still names a link, as written.
 15. A centre is reported as out of range exactly when it isn't 0, and is below 100,000,000 or above 400,000,000 MHz. It's still checked against the grid and for overlaps, as written.
 16. `fibres` is refused when the program is built, unless an item's type can hold two or more centres at once.
+17. `link` is refused on any Map when the program is built, even one inside an optional, a wrapper or a collection.
 
 ## Other rules
 - Every item of a collection that's marked `fibres` is a fibre of its own, even if another item, or another collection's, has the same name or key.
@@ -42,5 +43,5 @@
 - An optional that's none counts as absent, so it isn't a zero or a blank link, and a width or a guard further out applies, or else the default width.
 - A path starts inside the checked value. It has `.name` for a field or a variant's case, `.0` for an unnamed part of a tuple or of a case with several values, `[2]` for a position in a collection (a Set's too), and `["east"]` for a Map's key, as that key prints. Optionals and wrappers add nothing.
 - If two of a Map's keys print alike, or one prints as another followed by `]`, every key of that Map gets its position too, counted from 0, as in `[#2: shelf 1]`.
-- A Map's keys have to be printable, and can't have marked fields. A key of another package's type with private fields, such as a `time.Timestamp`, has to go in a record of the operator's own that skips it. A mark on a Map is for its values.
+- A Map's keys have to be printable, and can't have marked fields. A key of another package's type with private fields, such as a `time.Timestamp`, has to go in a record of the operator's own that skips it. `centre` or `fibres` on a Map is for its values.
 - A marked case has to hold exactly one value. In a variant that holds centres, a case with none can't have a width, a guard or a link.

@@ -90,6 +90,7 @@ Two slots are **apart** if each is inside a fibre that the other isn't in, or if
 - **`:fibres` goes on** a collection of parts that can each hold two or more centres at once. The collection may be optional or wrapped. Each item, or each value of a Map, is a fibre. In a collection of collections, that's the outer one's items. Fibres may nest, and widths and guards from further out still apply inside them.
 - **`:fibres` is refused on a collection of single channels,** where it would turn off their overlaps. If they share a fibre, leave the mark out. If each has a fibre to itself, make each item a list of channels. This goes by the item's type, and ignores any `where`. So the same slip isn't caught if a channel could hold a second centre, such as an optional monitor or a list of carriers.
 - **`:link` goes on** text or a whole number, which may be optional or wrapped, or on a collection of them, or a collection of such collections. A slot is on every link that's named by its own record or by any record around it, so a record may have a working route and a protection route. A record that can't hold centres, such as a hop, gives its links to the record around it, even from inside a collection.
+- **`:link` is refused on a Map,** even one inside an optional, a wrapper or a collection, since its names could be its keys or its values. Mark a list of the names instead. Or leave the Map unmarked, and make its values hop records that mark their own names. A Map's keys never name links, and nothing warns you if you mark the wrong field of a hop, such as its port.
 - **A hop that can hold a centre keeps its link, so its service isn't on that link.** That goes by the hop's type, so a hop with an optional regenerator keeps it even when there's no regenerator. This can hide an overlap between two services on that link. To put the service on it, name the link outside the hop too: in the service's own record, or in a part of the service that can't hold centres.
 - **A misspelt link can hide an overlap.** Names match only when they're exactly equal, so "A-B", "a-b" and "B-A" are three links, and nothing warns you. A link that's missing from a route can hide one too. A number is the same name as its digits, and 0 is an ordinary number, so load a blank number as none.
 - **A name with white space at an end is reported,** whether or not any slot is on it. It isn't trimmed, so "A-B " is still another link than "A-B", and their overlaps only show once you've mended it. White space is Unicode's, and the zero-width U+200B to U+200D, U+2060 and U+FEFF. Nothing warns of white space inside a name, or of other invisible characters, such as U+200E.

@@ -11,6 +11,8 @@ type Contents {
   is_name: Bool = false,
   // It's a collection, perhaps inside optionals or wrappers.
   is_collection: Bool = false,
+  // It's a Map, perhaps inside optionals, wrappers or collections.
+  is_map: Bool = false,
   // The first field inside it that's marked as a link or as fibres, for a refusal to name.
   reuse_field: Text? = none,
   // One survey may find too little for a type that contains itself. See

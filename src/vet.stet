@@ -107,7 +107,9 @@ fn unmet_need<F: Plan>(mark: Mark, contents: Contents) -> Text? {
     } else if not has_room_for_two_per_item<F>() {
       return "is marked as fibres, but an item can't hold two centres, so the mark would turn off their overlaps. If the items share a fibre, remove the mark. If they don't, make each a list of channels."
     }
-    :link => if not contents.is_name {
+    :link => if contents.is_map {
+      return "is marked as a link, but a Map's names could be its keys or its values. Mark a list of the names instead, or leave the Map unmarked and make its values records that mark their own names."
+    } else if not contents.is_name {
       return "is marked as a link, so it has to hold text or a whole number, or a collection of them."
     }
   }

@@ -15,7 +15,8 @@ pub type Mark =
   | guard
   // A collection whose items are separate fibres, which may use the same frequencies.
   | fibres
-  // The name or number of a link that the record's slots are on, or a collection of them.
+  // The name or number of a link that the record's slots are on, or a collection of them that
+  // isn't a Map.
   | link
 
 // A plan, or any part of one. A record marks its fields in a line such as
@@ -224,7 +225,9 @@ Map<K: Plan + Shown + Copy, V: Plan> is Plan {
     Sizing {}
   }
 
-  fn survey(edit seen: Seen) -> Contents { V.survey(edit seen).collected() }
+  fn survey(edit seen: Seen) -> Contents {
+    Contents { ..V.survey(edit seen).collected(), is_map: true }
+  }
 }
 
 fn walk_items<T: Plan>(items: [T], mark: Mark?, path: Str, edit found: Findings) -> Sizing {

@@ -349,8 +349,8 @@ test "only text or whole numbers can be links" {
   expect record_refusal<Label<(Text, Text)>>() == reason
   expect record_refusal<Label<Case<Text>>>() == reason
   expect record_refusal<Label<List<Record<Text>>>>() == reason
-  expect record_refusal<Label<Map<Text, Bool>>>() == reason
-  expect record_refusal<Label<Box<Map<Bool, List<Text?>>>>>() == "accepted"
+  expect record_refusal<Label<Set<Bool>>>() == reason
+  expect record_refusal<Label<Box<Deque<List<Text?>>>>>() == "accepted"
 }
 
 const on_a_map = "`Label.value` is marked as a link, but a Map's names could be its keys or its values. Mark a list of the names instead, or leave the Map unmarked and make its values records that mark their own names."

@@ -12,9 +12,16 @@ test "a name that's empty or all white space is reported, with its path and valu
   expect check(Service { route: ["A-B", name] }) == [:blank_link(Link { path: "route[1]", name })]
 }
 
+data Hop { name: Text }
+Hop is Plan { name as :link }
+
+data Mapped { frequency: Int = 193_100_000, slot: Int = 50_000, route: Map<Text, Hop> }
+Mapped is Plan { frequency as :centre, slot as :width }
+
 test "a blank name is quoted as a map's key is" {
-  expect report_on(Service { route: Map.of_pairs([("\t", "\t"), ("spare", "")]) })
-    == [`link is blank: route["\x09"] = "\x09"`, `link is blank: route["spare"] = ""`]
+  route: Map<Text, Hop> = Map.of_pairs([("\t", Hop { name: "\t" }), ("spare", Hop { name: "" })])
+  expect report_on(Mapped { route })
+    == [`link is blank: route["\x09"].name = "\x09"`, `link is blank: route["spare"].name = ""`]
 }
 
 test "0, a name with spaces around it and an optional that holds nothing aren't blank" {

@@ -185,7 +185,6 @@ test "any text or whole number names a link, even if it's optional, wrapped or i
     links_of(Frozen.of(7)),
     links_of([none, some(7)]),
     links_of(Set.of([7])),
-    links_of(Map.of_pairs([(1, 7)])),
     links_of([[7]]),
   ].all(links => links == ["7"])
 }
