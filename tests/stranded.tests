@@ -1,0 +1,79 @@
+// Plans with a width or a guard beside a centre that's absent.
+
+import flexgrid { Plan, check }
+
+fn report_on<T: Plan>(plan: T, default_width: Int? = 50_000) -> List<Text> {
+  check(plan, default_width).map(problem => "{problem}")
+}
+
+fn stranded(field: Str) -> Text { "width or guard reaches no centre: {field} MHz" }
+
+data Optics { slot: Int = 100_000, monitor: Int? = none }
+Optics is Plan { slot as :width, monitor as :centre }
+
+data Monitored { frequency: Int, optics: Optics = Optics {} }
+Monitored is Plan { frequency as :centre }
+
+data Line { channels: List<Monitored> }
+
+test "a width beside an absent monitor isn't silently replaced by the default" {
+  line = Line { channels: [193_100_000, 193_150_000].map(frequency => Monitored { frequency }) }
+  lost: List<Text> = [
+    "width or guard reaches no centre: channels[0].optics.slot = 100000 MHz",
+    "width or guard reaches no centre: channels[1].optics.slot = 100000 MHz",
+  ]
+
+  expect report_on(line) == lost
+  expect report_on(line, none)[..2] == [
+    "centre has no width: channels[0].frequency = 193100000 MHz",
+    "centre has no width: channels[1].frequency = 193150000 MHz",
+  ]
+  expect report_on(line, none)[2..] == lost
+}
+
+data Channel { frequency: Int? = none, slot: Int? = none, guard: Int? = none }
+Channel is Plan { frequency as :centre, slot as :width, guard as :guard }
+
+data Settings { guard: Int = 6_250, pilot: Int? = none }
+Settings is Plan { guard as :guard, pilot as :centre }
+
+data Piloted { settings: Settings = Settings {}, channels: List<Channel> }
+data Config { settings: Settings = Settings {} }
+data Configured { config: Config = Config {}, channels: List<Channel> }
+
+fn touching(guard: Int? = none) -> List<Channel> {
+  [193_100_000, 193_150_000].map(frequency => Channel { frequency, slot: 50_000, guard })
+}
+
+test "a guard beside an absent pilot is reported, unless every channel has its own" {
+  default_width = each(none, some(50_000))
+  expect report_on(Piloted { channels: touching() }, default_width)
+    == [stranded("settings.guard = 6250")]
+  expect report_on(Configured { channels: touching() }, default_width)
+    == [stranded("config.settings.guard = 6250")]
+  expect report_on(Piloted { channels: touching(0) }, default_width).is_empty()
+  expect report_on(Configured { channels: touching(0) }, default_width).is_empty()
+}
+
+test "a spare channel in a list strands nothing" {
+  expect report_on(
+    [Channel { slot: 100_000, guard: 6_250 }, Channel { frequency: 193_100_000 }].list()
+  ).is_empty()
+}
+
+data Service { working: Channel, protection: Channel }
+
+test "nor does an unused protection channel, if the working one has its own width" {
+  working = Channel { frequency: 193_100_000, slot: 50_000 }
+  expect report_on(Service { working, protection: Channel { slot: 50_000 } }).is_empty()
+}
+
+data Band { guard: Int? = none, channels: List<Channel> }
+Band is Plan { guard as :guard }
+
+data Degree { l: Band, c: Band }
+
+test "nor does an empty band" {
+  c = Band { channels: [Channel { frequency: 193_100_000 }] }
+  expect report_on(Degree { l: Band { guard: 6_250, channels: [] }, c }).is_empty()
+}
