@@ -28,6 +28,8 @@ pub type Problem =
   | padded_link(link: Link)
   // A centre other than 0 is outside 100 to 400 THz. It hides the real value's overlaps.
   | out_of_range(centre: Field)
+  // A width or a guard is kept for a centre that's absent, while a centre beside it goes without.
+  | stranded(field: Field)
 
 Problem is Shown {
   fn text(self) -> Text {
@@ -42,6 +44,7 @@ Problem is Shown {
       :blank_link(link) => "link is blank: {link}"
       :padded_link(link) => "link has white space at an end: {link}"
       :out_of_range(centre) => "centre is outside 100 to 400 THz: {centre}"
+      :stranded(field) => "width or guard reaches no centre: {field}"
     }
   }
 }
@@ -356,7 +359,8 @@ spec fn rank_of(problem: Problem) -> Int {
     :blank_link(_) => 6
     :padded_link(_) => 7
     :out_of_range(_) => 8
-    :overlap(_, _) => 9
+    :stranded(_) => 9
+    :overlap(_, _) => 10
   }
 }
 

@@ -19,7 +19,14 @@ Guarding is Plan { custom as :guard }
 
 data Settings { filter: Frozen<Filter>, edges: (Bool, Guarding) }
 
-data Comb { carriers: Set<Centre>, width: Width?, pilots: Map<Text, Centre>, spare: Centre }
+data Comb {
+  carriers: Set<Centre>,
+  width: Width?,
+  guarding: Guarding,
+  pilots: Map<Text, Centre> = Map(),
+  spare: Centre = 0,
+  feed: Part?,
+}
 
 Comb is Plan {
   carriers as :centre, pilots as :centre, width as :width
@@ -46,6 +53,7 @@ type Part =
   | comb(Comb)
   | band(Box<Band>)
   | configured(Part, Settings)
+  | paired(Part, Part)
   | labelled(label: Text, inner: Part)
   | wrapped(inner: Part)
   | filtered((Filter?, Box<Part>))
@@ -78,7 +86,12 @@ fn Settings.sizes_at(self, path: Str) -> Sizes {
   Sizes { width, guard: field("{path}.edges.1.custom", guard) }
 }
 
-data Model { centres: List<(Field, Sizes)> = [], sizes: List<Sizes> = [] }
+// `combs` has the paths and sizes of the only records with both sizes and a marked centre.
+data Model {
+  centres: List<(Field, Sizes)> = [],
+  sizes: List<Sizes> = [],
+  combs: List<(Text, Sizes)> = [],
+}
 
 fn Model.add_part(edit self, part: Part, path: Str, around: Sizes) {
   match part {
@@ -101,6 +114,10 @@ fn Model.add_part(edit self, part: Part, path: Str, around: Sizes) {
       @add_part(inner, "{path}.configured.0", own.inside(around))
       @sizes.push(own)
     }
+    :paired(first, second) => {
+      @add_part(first, "{path}.paired.0", around)
+      @add_part(second, "{path}.paired.1", around)
+    }
     :labelled(_, inner) => @add_part(inner, "{path}.labelled.inner", around)
     :wrapped(inner) => @add_part(inner, "{path}.wrapped.inner", around)
     :filtered((filter, inner)) => {
@@ -122,7 +139,11 @@ fn Model.add_part(edit self, part: Part, path: Str, around: Sizes) {
 }
 
 fn Model.add_comb(edit self, comb: Comb, path: Str, around: Sizes) {
-  own = Sizes { width: comb.width.map(mhz => field("{path}.width", mhz)) }
+  own = Sizes {
+    width: comb.width.map(mhz => field("{path}.width", mhz)),
+    guard: if comb.guarding is :custom(mhz) { field("{path}.guarding.custom", mhz) } else { none },
+  }
+
   for at, mhz in comb.carriers.keys() {
     @centres.push((field("{path}.carriers[{at}]", mhz), own.inside(around)))
   }
@@ -131,7 +152,9 @@ fn Model.add_comb(edit self, comb: Comb, path: Str, around: Sizes) {
     @centres.push((field("{path}.pilots{[name]}", mhz), own.inside(around)))
   }
 
+  if comb.feed is some(part) { @add_part(part, "{path}.feed", own.inside(around)) }
   @sizes.push(own)
+  @combs.push((path, own))
 }
 
 fn Model.add_band(edit self, band: Band, path: Str, around: Sizes) {
@@ -143,6 +166,36 @@ fn Model.add_band(edit self, band: Band, path: Str, around: Sizes) {
   if band.before is some(part) { @add_part(part, "{path}.before", own.inside(around)) }
   for at, part in band.parts { @add_part(part, "{path}.parts[{at}]", own.inside(around)) }
   @sizes.push(own)
+}
+
+// The rule on stranded fields is read off the paths, where a collection's item ends in a bracket.
+fn is_inside(field: Field, record: Str) -> Bool { field.path.starts_with("{record}.") }
+
+fn Model.holds_a_centre(self, record: Str) -> Bool {
+  @centres.any(((centre, _)) => is_inside(centre, record))
+}
+
+// Returns none if a collection comes first.
+fn Model.nearest_with_a_centre(self, record: Str) -> Text? {
+  if @holds_a_centre(record) { return copy record }
+  if record.ends_with("]") { return none }
+  @nearest_with_a_centre(record.cut_last('.').0)
+}
+
+fn Model.stranded(self, size_in: fn(Sizes) -> Field?) -> List<Problem> {
+  var problems = List<Problem>()
+  for (comb, own) in @combs {
+    kept = size_in(own) else continue
+    if @holds_a_centre(comb) { continue }
+    nearest = @nearest_with_a_centre(comb) else continue
+    goes_without = @centres.any(((centre, sizes)) => {
+      is_inside(centre, nearest) and not (size_in(sizes) is some(size) and is_inside(size, nearest))
+    })
+
+    if goes_without { problems.push(:stranded(kept)) }
+  }
+
+  problems
 }
 
 fn expected_of(site: Site, default_width: Int? = none) -> List<Problem> {
@@ -164,6 +217,8 @@ fn expected_of(site: Site, default_width: Int? = none) -> List<Problem> {
     + model.sizes.filter_map(sizes => Problem.negative(try sizes.guard))
     + centres.filter(centre => centre.mhz == 0).map(centre => Problem.zero(centre))
     + centres.filter(centre => centre.mhz != 0).map(centre => Problem.out_of_range(centre))
+    + model.stranded(sizes => sizes.width)
+    + model.stranded(sizes => sizes.guard)
     + every_pair(slots)
 }
 
@@ -186,6 +241,74 @@ test "every marked field is found, and each centre gets the nearest width and gu
 
 test "a default width goes to just the centres that get no other" (site: Site, mhz: Width) {
   expect check(site, mhz) == expected_of(site, mhz)
+}
+
+// Generated sites seldom have a comb with no centres beside one that has some, so these are built
+// in steps. A step takes the last parts that came before it, and puts its own in their place.
+type Step =
+  | comb(is_lit: Bool, is_fed: Bool, width: Width?, guard: Guard?)
+  | band(width: Width?, guard: Guard?)
+  | pair
+  | wrap(Wrapping)
+
+type Wrapping = labelled | spare | filtered | queued | named
+
+fn site_from(steps: [Step]) -> Site {
+  var parts = List<Part>()
+  for step in steps {
+    part = part_from(step, edit parts)
+    parts.push(part)
+  }
+
+  Site { parts, settings: none }
+}
+
+fn part_from(step: Step, edit parts: List<Part>) -> Part {
+  match step {
+    :comb(is_lit, is_fed, width, guard) => :comb(Comb {
+      carriers: Set.of(List<Centre>.filled(if is_lit { 1 } else { 0 }, 1)),
+      width,
+      guarding: guard.map(Guarding.custom) else :off,
+      feed: if is_fed { parts.pop() } else { none },
+    })
+    :band(width, guard) => :band(Box.of(Band {
+      before: parts.pop(),
+      guard,
+      parts: parts.split_off(max(parts.size - 1, 0)),
+      filter: Filter { mhz: width, loss: 0 },
+    }))
+    :pair => :paired(parts.pop() else :fixed(1), parts.pop() else :fixed(1))
+    :wrap(wrapping) => wrapped(parts.pop() else :fixed(1), wrapping)
+  }
+}
+
+fn wrapped(take part: Part, wrapping: Wrapping) -> Part {
+  match wrapping {
+    :labelled => :labelled("", part)
+    :spare => :spare(Spare(Box.of(part)))
+    :filtered => :filtered((Filter { mhz: 100, loss: 0 }, Box.of(part)))
+    :named => :named(Map<Text, Part>.of_pairs([("a.b", part)]))
+    :queued => {
+      var queue = Deque<Part>()
+      queue.push_back(part)
+      :queued(queue)
+    }
+  }
+}
+
+test "just the model's widths and guards are stranded, in order" (steps: [Step; 30], mhz: Width?) {
+  site = site_from(steps)
+  expect check(site, mhz) == expected_of(site, mhz)
+}
+
+test "so it is for every way to put an empty comb beside another, and under a third" {
+  width = each<Width?>(none, 100)
+  empty = Step.comb(false, false, 101, -1)
+  other = Step.comb(each(false, true), each(false, true), width, each<Guard?>(none, -2))
+  between = each(Wrapping.all)
+  around = each<Step>(:pair, :band(none, none), :band(102, none), :band(none, -3))
+  site = site_from([empty, :wrap(between), other, around, :comb(true, true, 103, none)])
+  expect check(site) == expected_of(site)
 }
 
 data Owner { centres: List<Centre>, width: Width, parts: List<Part>, guarding: Guarding }

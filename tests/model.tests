@@ -135,7 +135,8 @@ fn summary(problem: Problem) -> Text {
       | :no_width(field)
       | :negative(field)
       | :zero(field)
-      | :out_of_range(field) => "{problem.name} {field.path}"
+      | :out_of_range(field)
+      | :stranded(field) => "{problem.name} {field.path}"
     :blank_link(link) | :padded_link(link) => "{problem.name} {link.path}"
     :overlap(a, b) => "overlap {a.centre.path} {b.centre.path}"
   }
@@ -212,7 +213,8 @@ fn fields_in(problem: Problem) -> List<Field?> {
       | :no_width(field)
       | :negative(field)
       | :zero(field)
-      | :out_of_range(field) => [field]
+      | :out_of_range(field)
+      | :stranded(field) => [field]
     :blank_link(_) | :padded_link(_) => []
     :overlap(a, b) => [a.centre, a.width, a.guard, b.centre, b.width, b.guard]
   }
