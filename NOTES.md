@@ -11,7 +11,7 @@
 4. Each overlapping pair is reported once, however many links it shares, and so is every other problem.
 5. Every reported path names a field that exists in the checked value, and comes with that field's value. No two fields have the same path. The default width is reported with no path: its `path` is empty, which no field's is.
 6. A marked field is never passed over in silence. Unless the operator skips the field that it's in, it's checked, or the plan's type is refused when the program is built.
-7. In a plan with no problems, every channel has a centre from 100 to 400 THz and a width above 0, no link's name is blank or padded, and no two channels are on the same spectrum unless they're apart.
+7. In a plan with no problems, every channel has a centre from 100 to 400 THz and a width above 0, no link's name is blank or padded, no width or guard is stranded, and no two channels are on the same spectrum unless they're apart.
 8. A field is reported as zero exactly when it's a centre or a width that holds 0, and only once. So is a default width of 0.
 9. A link's name is reported as blank exactly when it's empty or all white space, used or not. It names no link.
 10. The marks `fibres` and `link` affect only overlaps, and blank and padded names. In a plan with neither, all the slots are compared.
@@ -22,6 +22,11 @@
 15. A centre is reported as out of range exactly when it isn't 0, and is below 100,000,000 or above 400,000,000 MHz. It's still checked against the grid and for overlaps, as written.
 16. `fibres` is refused when the program is built, unless an item's type can hold two or more centres at once.
 17. `link` is refused on any Map when the program is built, even one inside an optional, a wrapper or a collection.
+18. A width is reported as stranded exactly when all of these hold, and so is a guard. It isn't applied.
+    - The record that keeps it has a field marked `centre`, but holds no centre at any depth.
+    - Some record around that one holds a centre, and no collection lies between it and the nearest such record.
+    - Some centre in that nearest record gets no width from that record or from one inside it. A width from further out, or the default, doesn't count.
+19. Padded names, centres out of range and stranded fields are reported beside the other kinds of problem, and change none of them.
 
 ## Other rules
 - Every item of a collection that's marked `fibres` is a fibre of its own, even if another item, or another collection's, has the same name or key.
@@ -34,9 +39,11 @@
 - A guard is added in full on each side, and neighbours don't share one. So two neighbours need the sum of their guards between them.
 - The nearest width or guard replaces those further out, even if it's 0. So a channel whose guard is 0 has none, and one whose width is 0 is reported as a zero, and not as having no width.
 - A negative width or guard, a centre with no width, and a centre or a width of 0 can each hide a real overlap, so each is reported, as its own kind of problem. A guard of 0 is fine.
-- Problems come in this order: off-grid centres, bad widths, centres with no width, negative fields, zeros, blank links, padded links, centres out of range, and then overlaps from the low end of the spectrum up. An overlap names first the slot that's earlier in the plan.
-- Within a kind, centres and links are in the plan's order. So are widths and guards, except that a record's own come after those of the records inside it, negative widths come before negative guards, and centres of 0 come before widths of 0. The default width comes after the plan's own widths. Overlaps go by the slot whose guarded interval starts lower, and then by the other. Slots that start together go by the plan's order.
+- Problems come in this order: off-grid centres, bad widths, centres with no width, negative fields, zeros, blank links, padded links, centres out of range, stranded fields, and then overlaps from the low end of the spectrum up. An overlap names first the slot that's earlier in the plan.
+- Within a kind, centres and links are in the plan's order. So are widths and guards, except that a record's own come after those of the records inside it, negative or stranded widths come before such guards, and centres of 0 come before widths of 0. The default width comes after the plan's own widths. Overlaps go by the slot whose guarded interval starts lower, and then by the other. Slots that start together go by the plan's order.
 - A width or a guard that several slots share is reported once, and is checked even if no slot uses it.
+- For stranded fields, a tuple or a variant's case is a record, and an optional or a wrapper isn't a collection. A marked field counts only in the record that declares it, so a record that holds a variant with a case marked `centre` has no such field.
+- A stranded width or guard is checked like any other too, so it may also be reported as negative. A guard of 0 can be stranded.
 - A slot whose centre or width is reported still takes part in overlaps, with the values as written.
 - A centre of 0 is on the grid, and a width of 0 is a whole multiple. A guarded interval that's a single point, or that negative values turn inside out, overlaps nothing.
 - A guard needn't be a multiple of anything.

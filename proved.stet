@@ -79,6 +79,12 @@ pub proof fn a_clean_plan_has_no_mistyped_centre(problems: [Problem], found: Fin
   claim every channel in found.channels { meant / 10 < channel.centre.mhz < meant * 10 }
 }
 
+// No default makes up for a width or a guard that the walk found stranded.
+pub proof fn a_clean_plan_strands_nothing(problems: [Problem], found: Findings, mhz: Int?) {
+  require is_report_on(problems, found.with_default_width(mhz)), problems.is_empty()
+  claim every field: Field { not found.stranded.has(field) }
+}
+
 // With a default, no centre goes unchecked for want of a width. A default that could hide an
 // overlap never gets a clean report, and no problem is listed twice.
 pub proof fn a_default_hides_nothing(problems: [Problem], found: Findings, mhz: Int) {

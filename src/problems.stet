@@ -59,7 +59,8 @@ pub fn problems_in(found: Findings) -> List<Problem> {
     if found.has_no_path_twice() { fields_with_their_own_paths_differ(found) }
   }
 
-  joined(joined(field_problems(found), slips_in(found)), overlaps_in(found))
+  field_problems = joined(joined(grid_problems(found), gaps_in(found)), slips_in(found))
+  joined(field_problems, overlaps_in(found))
 }
 
 // Keeps the longer list's memory, since either may hold millions of problems.
@@ -71,10 +72,28 @@ fn joined(take front: List<Problem>, take back: List<Problem>) -> List<Problem> 
   back
 }
 
-fn field_problems(found: Findings) -> List<Problem> {
-  claim every problem in result { rank_of(problem) <= 6 }
+fn grid_problems(found: Findings) -> List<Problem> {
+  claim every problem in result { problem is :off_grid(_) | :bad_width(_) }
   claim reports_off_grid_centres(result, found)
   claim reports_bad_widths(result, found)
+  claim is_in_order(result)
+  claim if found.has_no_path_twice() { result.all_distinct(problem => problem) } by {
+    fields_with_their_own_paths_differ(found)
+  }
+
+  off_grid = found.channels.filter(channel => not grid.is_on_grid(channel.centre.mhz))
+  bad_widths = found.widths.filter(width => not grid.is_whole_width(width.mhz))
+
+  off_grid.map(channel => Problem.off_grid(channel.centre))
+    + bad_widths.map(width => Problem.bad_width(width))
+}
+
+// Finds the values that are missing, or can't be used as they're written.
+fn gaps_in(found: Findings) -> List<Problem> {
+  claim every problem in result {
+    problem is :no_width(_) | :negative(_) | :zero(_) | :blank_link(_)
+  }
+
   claim reports_unusable_fields(result, found)
   claim reports_zeros(result, found)
   claim reports_blank_links(result, found)
@@ -83,8 +102,6 @@ fn field_problems(found: Findings) -> List<Problem> {
     fields_with_their_own_paths_differ(found)
   }
 
-  off_grid = found.channels.filter(channel => not grid.is_on_grid(channel.centre.mhz))
-  bad_widths = found.widths.filter(width => not grid.is_whole_width(width.mhz))
   unsized = found.channels.filter(channel => channel.width is none)
   negative_widths = found.widths.filter(width => width.mhz < 0)
   negative_guards = found.guards.filter(guard => guard.mhz < 0)
@@ -92,9 +109,7 @@ fn field_problems(found: Findings) -> List<Problem> {
   zero_widths = found.widths.filter(width => width.mhz == 0)
   blank_links = found.mentions.filter(mention => mention.link.name.is_blank())
 
-  off_grid.map(channel => Problem.off_grid(channel.centre))
-    + bad_widths.map(width => Problem.bad_width(width))
-    + unsized.map(channel => Problem.no_width(channel.centre))
+  unsized.map(channel => Problem.no_width(channel.centre))
     + negative_widths.map(width => Problem.negative(width))
     + negative_guards.map(guard => Problem.negative(guard))
     + zero_centres.map(channel => Problem.zero(channel.centre))
@@ -104,9 +119,10 @@ fn field_problems(found: Findings) -> List<Problem> {
 
 // Finds the values that can be used as they're written, but can't be what was meant.
 fn slips_in(found: Findings) -> List<Problem> {
-  claim every problem in result { problem is :padded_link(_) | :out_of_range(_) }
+  claim every problem in result { problem is :padded_link(_) | :out_of_range(_) | :stranded(_) }
   claim reports_padded_links(result, found)
   claim reports_centres_out_of_range(result, found)
+  claim reports_stranded_fields(result, found)
   claim is_in_order(result)
   claim if found.has_no_path_twice() { result.all_distinct(problem => problem) } by {
     fields_with_their_own_paths_differ(found)
@@ -117,8 +133,13 @@ fn slips_in(found: Findings) -> List<Problem> {
     channel.centre.mhz != 0 and not grid.is_in_range(channel.centre.mhz)
   })
 
+  stranded_widths = found.widths.filter(width => found.stranded.has(width))
+  stranded_guards = found.guards.filter(guard => found.stranded.has(guard))
+
   padded_links.map(mention => Problem.padded_link(mention.link))
     + out_of_range.map(channel => Problem.out_of_range(channel.centre))
+    + stranded_widths.map(width => Problem.stranded(width))
+    + stranded_guards.map(guard => Problem.stranded(guard))
 }
 
 // `trim` only knows ASCII, and `unicode.trim` leaves the zero-width characters.
@@ -204,6 +225,7 @@ pub spec fn is_report_on(problems: [Problem], found: Findings) -> Bool {
     and reports_blank_links(problems, found)
     and reports_padded_links(problems, found)
     and reports_centres_out_of_range(problems, found)
+    and reports_stranded_fields(problems, found)
     and reports_only_overlaps(problems, found)
     and reports_every_overlap(problems, found)
     and reports_no_overlap_twice(problems, found)
@@ -267,6 +289,10 @@ spec fn reports_centres_out_of_range(problems: [Problem], found: Findings) -> Bo
     problems.has(:out_of_range(centre))
       == (found.channels.any(channel => channel.centre == centre) and is_outside)
   }
+}
+
+spec fn reports_stranded_fields(problems: [Problem], found: Findings) -> Bool {
+  every field: Field { problems.has(:stranded(field)) == found.stranded.has(field) }
 }
 
 // The channels at these positions have to be reported as overlapping.

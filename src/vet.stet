@@ -13,7 +13,7 @@ fn vet_plan<T: Plan>() {
   contents = contents_of<T>()
   if not contents.marks.has(:centre) {
     fail Refused {
-      message: "The plan has no centres. Mark one, as in `Channel is Plan \{ frequency as :centre }`.{stranded_in(contents)}",
+      message: "The plan has no centres. Mark one, as in `Channel is Plan \{ frequency as :centre }`.{unused_mark_in(contents)}",
     }
   }
 }
@@ -51,7 +51,7 @@ fn vet_variant<V: Plan + variant of Plan>() {
         fail refusal(
           name,
           case.place,
-          "has a link, but the centres are in other cases.{stranded_in(contents)}",
+          "has a link, but the centres are in other cases.{unused_mark_in(contents)}",
         )
       }
     }
@@ -62,7 +62,7 @@ fn vet_key<K: Plan>() {
   contents = contents_of<K>()
   if not contents.marks.is_empty() {
     fail Refused {
-      message: "A Map's keys aren't checked, so they can't have marked fields. Use a List.{stranded_in(contents)}",
+      message: "A Map's keys aren't checked, so they can't have marked fields. Use a List.{unused_mark_in(contents)}",
     }
   }
 }
@@ -118,7 +118,7 @@ fn unmet_need<F: Plan>(mark: Mark, contents: Contents) -> Text? {
 }
 
 // Ends a refusal of a whole type by naming the link or the fibres in it, if it has any.
-fn stranded_in(contents: Contents) -> Text {
+fn unused_mark_in(contents: Contents) -> Text {
   contents.reuse_field.map(name => " The mark on `{name}` would apply to no centre.") else ""
 }
 

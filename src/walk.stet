@@ -47,22 +47,34 @@ fn Sizing.add(edit self, take other: Sizing) {
   if other.guard is some(guard) { @guard = guard }
 }
 
-// How many channels and links had been found when the walk went into a record or a variant.
-type Start { channel: Size, mention: Size }
+// How many channels, links and idle fields there were when the walk went into a part of the plan.
+type Start { channel: Size, mention: Size, idle: Size }
 
 fn start_in(found: Findings) -> Start {
-  Start { channel: found.channels.size, mention: found.mentions.size }
+  Start { channel: found.channels.size, mention: found.mentions.size, idle: found.idle.size }
 }
 
 // Applies these, and the links that were found since `start`, to the centres inside an Owner. A
 // type that can't hold centres, such as a band's settings, leaves them for its own owner to apply.
 // That goes by the type and not the value, so that an empty band's guard doesn't spread to other
-// bands.
-fn settle<Owner: Plan>(take sizing: Sizing, start: Start, edit found: Findings) -> Sizing {
+// bands. `marks_centre` says whether one of the Owner's own fields is marked as a centre.
+fn settle<Owner: Plan>(
+  take sizing: Sizing,
+  start: Start,
+  marks_centre: Bool,
+  edit found: Findings,
+) -> Sizing {
   if not holds_centres<Owner> { return sizing }
   if holds_links<Owner> { found.apply_links(start.mention, start.channel) }
+  if marks_centre and found.channels.size == start.channel {
+    if sizing.width is some(width) { found.add_idle(:width(width)) }
+    if sizing.guard is some(guard) { found.add_idle(:guard(guard)) }
+    return Sizing {}
+  }
+
   if sizing.width is some(width) { found.add_width(width, start.channel) }
   if sizing.guard is some(guard) { found.add_guard(guard, start.channel) }
+  found.judge_idle(start.idle, start.channel)
   Sizing {}
 }
 
@@ -80,14 +92,15 @@ every record of Plan is Plan {
   fn walk(self, _mark: Mark?, path: Str, edit found: Findings) -> Sizing {
     _ = vetted_record<Self>
     start = start_in(found)
-    var sizing = Sizing {}
+    var sizing = Sizing {}, marks_centre = false
     for part<F> in Self {
+      if part.note is :centre { marks_centre = true }
       if needs_walk<F>(part.note) {
         sizing.add(self[part].walk(part.note, part_path(path, part.name, part.index), edit found))
       }
     }
 
-    settle<Self>(sizing, start, edit found)
+    settle<Self>(sizing, start, marks_centre, edit found)
   }
 
   fn survey(edit seen: Seen) -> Contents {
@@ -125,7 +138,8 @@ every variant of Plan is Plan {
       }
     }
 
-    settle<Self>(sizing, start, edit found)
+    // A case that's marked as a centre holds nothing else, so it has no width or guard to strand.
+    settle<Self>(sizing, start, marks_centre: false, edit found)
   }
 
   fn survey(edit seen: Seen) -> Contents {
@@ -237,8 +251,9 @@ fn walk_items<T: Plan>(items: [T], mark: Mark?, path: Str, edit found: Findings)
 
 // `mark` is the collection's. `fibres` stops here, so that it isn't for an inner collection too.
 fn walk_item<T: Plan>(item: T, mark: Mark?, path: Str, edit found: Findings) {
-  start = found.channels.size
+  start = start_in(found)
   is_fibre = mark is :fibres
   _ = item.walk(if is_fibre { none } else { mark }, path, edit found)
-  if is_fibre { found.add_fibre(start) }
+  if is_fibre { found.add_fibre(start.channel) }
+  found.forget_idle(start.idle)
 }

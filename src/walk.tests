@@ -414,13 +414,13 @@ fn key_refusal<K: Plan>() -> Text {
 }
 
 test "a link or fibres that could apply to no centre are refused by name" {
-  stranded = "The mark on `Label.value` would apply to no centre."
+  unused = "The mark on `Label.value` would apply to no centre."
   expect variant_refusal<Leg>()
     == "`Leg.dark` has a link, but the centres are in other cases. The mark on `Leg.dark` would apply to no centre."
   expect variant_refusal<Section>()
-    == "`Section.hops` has a link, but the centres are in other cases. {stranded}"
-  expect plan_refusal<List<Record<Label<Text>>>>().ends_with(stranded)
-  expect key_refusal<(Int, Label<Text>)>().ends_with(stranded)
+    == "`Section.hops` has a link, but the centres are in other cases. {unused}"
+  expect plan_refusal<List<Record<Label<Text>>>>().ends_with(unused)
+  expect key_refusal<(Int, Label<Text>)>().ends_with(unused)
   expect plan_refusal<Cable<List<Text>>>().contains("`Cable.value`")
   expect key_refusal<Cable<List<Tone>>>().contains("`Cable.value`")
 }

@@ -77,3 +77,25 @@ test "nor does an empty band" {
   c = Band { channels: [Channel { frequency: 193_100_000 }] }
   expect report_on(Degree { l: Band { guard: 6_250, channels: [] }, c }).is_empty()
 }
+
+test "a stranded field isn't applied, and a width from further out doesn't make up for it" {
+  channels = [193_100_000, 193_150_000].map(frequency => Monitored { frequency })
+  expect report_on(Shelf { width: 50_000, channels }, none)
+    == [stranded("channels[0].optics.slot = 100000"), stranded("channels[1].optics.slot = 100000")]
+}
+
+data Shelf { spare: Channel = Channel {}, width: Int? = none, channels: List<Monitored> }
+Shelf is Plan { width as :width }
+
+test "stranded fields come between centres out of range and overlaps, with widths before guards" {
+  spare = Channel { slot: 50_000, guard: 0 }
+  problems = report_on(Shelf { spare, channels: List.filled(2, Monitored { frequency: 6_250 }) })
+  expect problems[1..] == [
+    "centre is outside 100 to 400 THz: channels[1].frequency = 6250 MHz",
+    stranded("spare.slot = 50000"),
+    stranded("channels[0].optics.slot = 100000"),
+    stranded("channels[1].optics.slot = 100000"),
+    stranded("spare.guard = 0"),
+    "slots overlap: (channels[0].frequency = 6250 MHz, default width 50000 MHz) and (channels[1].frequency = 6250 MHz, default width 50000 MHz)",
+  ]
+}
