@@ -83,15 +83,18 @@ fn contents_of<T: Plan>() -> Contents {
 }
 
 // A type that contains itself may have more room each time round its loop, so the survey is
-// repeated until it finds no more. That ends, since a count only grows, and stops at 2.
+// repeated until it finds no more. A type has three counts, and each can only grow twice.
 fn has_room_for_two_per_item<Collection: Plan>() -> Bool {
-  var rooms = Map<Text, Room>()
-  loop {
-    var seen = Seen { rooms }
-    if Collection.survey(edit seen).room.centres_per_item == 2 { return true }
-    if seen.rooms == rooms { return false }
-    rooms = seen.rooms
+  var seen = Seen {}
+  var room = Collection.survey(edit seen).room
+  for _ in 0..6 * seen.rooms.size {
+    var again = Seen { rooms: seen.rooms }
+    room = Collection.survey(edit again).room
+    if room.centres_per_item == 2 or again.rooms == seen.rooms { break }
+    seen = again
   }
+
+  room.centres_per_item == 2
 }
 
 const holds_marks<T: Plan>: Bool = not contents_of<T>().marks.is_empty()
