@@ -20,11 +20,17 @@ Service is Plan { frequency as :centre, slot as :width, route as :link }
 data Network { fibres: List<List<Service>> = [], others: List<Service> = [] }
 Network is Plan { fibres as :fibres }
 
+data Optics { guard: Int = 6_250, monitor: Int? = none }
+Optics is Plan { guard as :guard, monitor as :centre }
+
+data Monitored { fibres: List<List<(Service, Optics)>> }
+Monitored is Plan { fibres as :fibres }
+
 fn frequency(step: Int) -> Int { 191_350_000 + step * 50_000 }
 
 fn route(number: Int) -> List<Text> { List.filled_by(5, hop => "link {5 * number + hop}") }
 
-fn report(name: Str, network: Network) {
+fn report(name: Str, network: any Plan) {
   start = Clock.monotonic()
   problems = check(network)
   if Clock.monotonic() - start > 20s { Console.print("too slow") }
@@ -57,6 +63,12 @@ fn main() {
 
   stray = Service { frequency: frequency(1), route: ["link 7", "elsewhere", "link 5"] }
   report("services, loose slots and a stray", Network { others: services + loose + [stray] })
+
+  // Each of these guards is stranded, and each of these names is padded.
+  monitored = fibres.map(fibre => fibre.map(service => (service, Optics {})))
+  report("stranded guards", Monitored { fibres: monitored })
+  padded = services.map(service => Service { ..service, route: service.route.map(name => "{name} ") })
+  report("padded names", Network { others: padded })
 }
 END
 
@@ -69,6 +81,8 @@ fibres and loose slots: 95922 out of range, 0 more
 planes: 0 out of range, 0 more
 services, loose slots and a stray: 95922 out of range, 1 more
 others[97].frequency others[300000].frequency ["link 5", "link 7"]
+stranded guards: 0 out of range, 960000 more
+padded names: 0 out of range, 1000000 more
 END
 
 timeout 120 tmp/main >reported
