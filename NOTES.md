@@ -1,8 +1,7 @@
 # Notes
 
 ## Open questions about the spec
-- What should a default width that's 0, negative or not a multiple of 12.5 GHz do? The ticket doesn't say, and one of 0 or less would hide overlaps behind a clean report, against rule 7. So it's reported as a written width would be, once, even if no centre takes it. The check still goes on with it.
-- Is an empty `path` right for the default width? It isn't a field of the plan, so any path would break rule 5, and giving a Slot's `width` another type would break today's callers. So it's a Field with no path.
+- Should a width or a guard be stranded if the absent centre is marked one level further in? Say that `optics` has a `slot` and a `monitor` that's none, but the monitor is a record or a variant with its own `centre` mark. Then `optics` has no field marked `centre`, so rule 18 doesn't report the slot, and the default still takes its place behind a clean report. It's left so, since an empty band has the same shape and has to stay clean.
 
 ## Rules that must always hold
 1. A centre is reported off-grid exactly when its offset from 193.1 THz isn't divisible by 6,250 MHz.
@@ -27,6 +26,7 @@
     - Some record around that one holds a centre, and no collection lies between it and the nearest such record.
     - Some centre in that nearest record gets no width from that record or from one inside it. A width from further out, or the default, doesn't count.
 19. Padded names, centres out of range and stranded fields are reported beside the other kinds of problem, and change none of them.
+20. A default width that's 0, negative or no whole multiple is reported once, even if no centre takes it. The check still goes on with it.
 
 ## Other rules
 - Every item of a collection that's marked `fibres` is a fibre of its own, even if another item, or another collection's, has the same name or key.
