@@ -53,8 +53,6 @@ pub proof fn reuse_hides_no_clash(problems: [Problem], found: Findings, i: Size,
   }
 
   a_clean_plan_has_no_clash(problems, found)
-  prove every mention in found.mentions { not problems.has(:blank_link(mention.link)) }
-  prove found.are_apart(i, j) == found.are_apart(j, i)
   prove found.are_apart(i, j) or keep_clear(found.channels[i], found.channels[j])
 }
 
@@ -67,8 +65,6 @@ pub proof fn a_clean_plan_has_no_stray_space(problems: [Problem], found: Finding
   spec chars = utf8_chars(link.name)
   claim chars.first() is some(first) and not is_blank_char(first)
   claim chars.last() is some(last) and not is_blank_char(last)
-
-  prove not problems.has(:blank_link(link)) and not problems.has(:padded_link(link))
 }
 
 // If a centre in a clean plan was meant to be in the optical bands from O to U, then it wasn't

@@ -151,12 +151,7 @@ fn is_padded(name: Str) -> Bool {
   _ = rest.next_back()
   first = name.first_chars(1)
   last = name[rest.size..]
-  proof utf8_chars_cut(name, first.size)
   proof utf8_chars_cut(name, rest.size)
-  proof utf8_chars_size(name)
-  proof utf8_chars_size(first)
-  prove utf8_chars(first).size == 1
-  prove utf8_chars(last).size == 1
   first.is_blank() or last.is_blank()
 }
 
