@@ -1,6 +1,6 @@
 # flexgrid
 
-A Stet package that checks flexible-grid channel plans, in records of your own design. It reports each centre that misses the 6.25 GHz grid anchored at 193.1 THz, each width that isn't a multiple of 12.5 GHz, and each pair of slots that overlap once their guards are added. It also reports a centre or a width that was left at zero, a centre outside 100 to 400 THz, a link whose name is blank or has a stray space, and a width or a guard that's stranded beside an absent centre. Separate fibres and links may reuse a frequency, so it can check a whole network. Channels that have no width can be given a default. Every report has the fields' paths and values.
+A Stet package that checks flexible-grid channel plans, in records of your own design. It reports each centre that misses the 6.25 GHz grid anchored at 193.1 THz, each width that isn't a multiple of 12.5 GHz, and each pair of slots that overlap once their guards are added. It also reports a centre or a width that was left at zero, a centre outside 100 to 400 THz, a link whose name is blank or has white space at an end, and a width or a guard that's stranded beside an absent centre. Separate fibres and links may reuse a frequency, so it can check a whole network. Channels that have no width can be given a default. Every report has the fields' paths and values.
 
 Add it to your project with `stet add DIR optics/flexgrid`, where DIR is this folder. Then mark the fields that hold centres, widths and guards, in whole megahertz, and call `check`:
 
@@ -123,7 +123,7 @@ A guard of 0 isn't a problem, and it replaces any guard further out. So load a b
   - The record that keeps it has a field marked `:centre`, but holds no centre at any depth.
   - Some record around that one does hold a centre, and no collection lies between it and the nearest such record. A tuple or a variant's case counts as a record.
   - Some centre in that nearest record gets no width from that record or from one inside it. A width from further out, or the default, doesn't count.
-- **Other widths and guards that miss a centre aren't caught.** That's so if the pilot is there, since the settings then apply to the pilot alone. It's so if the settings are an item of a collection, like a spare channel in a list. And it's so if the pilot is marked in a record or a variant of its own, inside the settings, since they then look like an empty band.
+- **Other widths and guards that miss a centre aren't caught.** That's so if the settings do hold their pilot, since they then apply to the pilot alone. It's so if the settings are an item of a collection, like a spare channel in a list. And it's so if the pilot is marked in a record or a variant of its own, inside the settings, since they then look like an empty band.
 - **A guard is added on each side.** The guarded interval runs from `centre - width / 2 - guard` to `centre + width / 2 + guard`, with no rounding.
 - **All the slots in the value are compared,** unless fibres or links set them apart.
 - **A centre, a width or a guard is** an Int, i32, u32, i16 or u16, or a refined, distinct or optional one. A collection of them can be marked `:centre`. A variant's case that holds one can be marked too, as in `Guarding is Plan { custom as :guard }`.
