@@ -33,7 +33,7 @@ Comb is Plan {
   skip spare
 }
 
-data Band { before: Part?, guard: Guard?, parts: List<Part>, filter: Filter? }
+data Band { before: Part?, guard: Guard?, parts: List<Part>, after: Part?, filter: Filter? }
 Band is Plan { guard as :guard }
 
 // Ports on the same shelf print alike.
@@ -53,7 +53,6 @@ type Part =
   | comb(Comb)
   | band(Box<Band>)
   | configured(Part, Settings)
-  | paired(Part, Part)
   | labelled(label: Text, inner: Part)
   | wrapped(inner: Part)
   | filtered((Filter?, Box<Part>))
@@ -114,10 +113,6 @@ fn Model.add_part(edit self, part: Part, path: Str, around: Sizes) {
       @add_part(inner, "{path}.configured.0", own.inside(around))
       @sizes.push(own)
     }
-    :paired(first, second) => {
-      @add_part(first, "{path}.paired.0", around)
-      @add_part(second, "{path}.paired.1", around)
-    }
     :labelled(_, inner) => @add_part(inner, "{path}.labelled.inner", around)
     :wrapped(inner) => @add_part(inner, "{path}.wrapped.inner", around)
     :filtered((filter, inner)) => {
@@ -165,6 +160,7 @@ fn Model.add_band(edit self, band: Band, path: Str, around: Sizes) {
 
   if band.before is some(part) { @add_part(part, "{path}.before", own.inside(around)) }
   for at, part in band.parts { @add_part(part, "{path}.parts[{at}]", own.inside(around)) }
+  if band.after is some(part) { @add_part(part, "{path}.after", own.inside(around)) }
   @sizes.push(own)
 }
 
@@ -178,7 +174,7 @@ fn Model.holds_a_centre(self, record: Str) -> Bool {
 // Returns none if a collection comes first.
 fn Model.nearest_with_a_centre(self, record: Str) -> Text? {
   if @holds_a_centre(record) { return copy record }
-  if record.ends_with("]") { return none }
+  if record.ends_with("]") or not record.has('.') { return none }
   @nearest_with_a_centre(record.cut_last('.').0)
 }
 
@@ -275,9 +271,16 @@ fn part_from(step: Step, edit parts: List<Part>) -> Part {
       before: parts.pop(),
       guard,
       parts: parts.split_off(max(parts.size - 1, 0)),
+      after: none,
       filter: Filter { mhz: width, loss: 0 },
     }))
-    :pair => :paired(parts.pop() else :fixed(1), parts.pop() else :fixed(1))
+    :pair => :band(Box.of(Band {
+      before: parts.pop() else :fixed(1),
+      guard: none,
+      parts: [],
+      after: parts.pop() else :fixed(1),
+      filter: none,
+    }))
     :wrap(wrapping) => wrapped(parts.pop() else :fixed(1), wrapping)
   }
 }

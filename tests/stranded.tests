@@ -99,3 +99,13 @@ test "stranded fields come between centres out of range and overlaps, with width
     "slots overlap: (channels[0].frequency = 6250 MHz, default width 50000 MHz) and (channels[1].frequency = 6250 MHz, default width 50000 MHz)",
   ]
 }
+
+type Port = dark | lit(Channel, Optics)
+
+test "a tuple or a variant's case is a record that can hold the centre" {
+  channel = Channel { frequency: 193_100_000 }
+  expect report_on([(channel, Optics {})].list()) == [stranded("[0].1.slot = 100000")]
+  expect report_on([Port.dark, :lit(channel, Optics {})].list())
+    == [stranded("[1].lit.1.slot = 100000")]
+  expect report_on(Port.lit(Channel { ..channel, slot: 50_000 }, Optics {})).is_empty()
+}
