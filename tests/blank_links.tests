@@ -1,11 +1,10 @@
 // Plans with a link whose name was left blank.
 
 import flexgrid { Link, Plan, check }
+import ./helpers { report_on }
 
 data Service<T> { frequency: Int = 193_100_000, slot: Int = 50_000, route: T }
 Service<T: Plan> is Plan { frequency as :centre, slot as :width, route as :link }
-
-fn report_on<T: Plan>(plan: T) -> List<Text> { check(plan).map(problem => "{problem}") }
 
 test "a name that's empty or all white space is reported, with its path and value" {
   name: Text = each("", " ", " \t\r\n", "\u{a0}", "\u{3000}\u{200b}")

@@ -3,6 +3,7 @@
 
 import flexgrid { Field, Plan, Problem, Slot, check }
 import json { Json }
+import ./helpers { field }
 
 // Every value of these is a problem, and all slots overlap. So a report shows each marked field
 // that was found, and the width and the guard that each centre was given.
@@ -74,8 +75,6 @@ data Sizes { width: Field? = none, guard: Field? = none }
 fn Sizes.inside(self, outer: Sizes) -> Sizes {
   Sizes { width: @width else outer.width, guard: @guard else outer.guard }
 }
-
-fn field(path: Str, mhz: Int) -> Field { Field { path, mhz } }
 
 fn Filter.width_at(self, path: Str) -> Field? { field("{path}.mhz", try @mhz) }
 

@@ -1,6 +1,7 @@
 // Plans whose separate fibres reuse a frequency.
 
 import flexgrid { Plan, check }
+import ./helpers { report_on, short_report_on }
 
 data Channel { frequency: Int = 193_100_000, slot: Int = 50_000 }
 Channel is Plan { frequency as :centre, slot as :width }
@@ -17,35 +18,28 @@ fn degree(second: Int = 193_162_500) -> Degree {
   Degree { channels: [Channel {}, Channel { frequency: second }] }
 }
 
-fn overlaps_in<T: Plan>(plan: T) -> List<Text> {
-  check(plan).map(problem => {
-    :overlap(a, b) = problem else panic("expected only overlaps")
-    "{a.centre.path} and {b.centre.path}".replace(".frequency", "")
-  })
-}
-
 test "degrees may reuse a frequency only if they're marked as fibres" {
   expect check(Node { degrees: [degree(), degree()] }).is_empty()
-  expect overlaps_in(UnmarkedNode { degrees: [degree(), degree()] }) == [
+  expect short_report_on(UnmarkedNode { degrees: [degree(), degree()] }) == [
     "degrees[0].channels[0] and degrees[1].channels[0]",
     "degrees[0].channels[1] and degrees[1].channels[1]",
   ]
 }
 
 test "an overlap inside a fibre has its whole path, and the node's guard" {
-  expect check(Node { degrees: [degree(), degree(193_150_000)] }).map(problem => "{problem}") == [
+  expect report_on(Node { degrees: [degree(), degree(193_150_000)] }) == [
     "slots overlap: (degrees[1].channels[0].frequency = 193100000 MHz, degrees[1].channels[0].slot = 50000 MHz, guard = 6250 MHz) and (degrees[1].channels[1].frequency = 193150000 MHz, degrees[1].channels[1].slot = 50000 MHz, guard = 6250 MHz)",
   ]
 }
 
 test "a channel that's outside every fibre is compared with them all" {
-  expect overlaps_in(Node { degrees: [degree(), degree()], monitor: Channel { slot: 12_500 } })
+  expect short_report_on(Node { degrees: [degree(), degree()], monitor: Channel { slot: 12_500 } })
     == ["degrees[0].channels[0] and monitor", "degrees[1].channels[0] and monitor"]
 }
 
 test "overlaps go up the spectrum, and not fibre by fibre" {
   high = Degree { channels: List.filled(2, Channel { frequency: 194_000_000 }) }
-  expect overlaps_in(Node { degrees: [high, degree(193_100_000)] }) == [
+  expect short_report_on(Node { degrees: [high, degree(193_100_000)] }) == [
     "degrees[1].channels[0] and degrees[1].channels[1]",
     "degrees[0].channels[0] and degrees[0].channels[1]",
   ]
@@ -59,7 +53,7 @@ test "a channel in an outer fibre is compared with the fibres inside that, and n
     Node { degrees: [degree(), degree()] },
     Node { degrees: [degree()], monitor: Channel {} },
   ]
-  expect overlaps_in(Cable { cores: nodes })
+  expect short_report_on(Cable { cores: nodes })
     == ["cores[1].degrees[0].channels[0] and cores[1].monitor"]
 }
 
@@ -79,15 +73,15 @@ test "every kind of collection makes its outer items fibres, even if it's option
   for item in both { queue.push_back(item) }
 
   expected: List<Text> = ["cores[0][0] and cores[0][1]", "cores[1][0] and cores[1][1]"]
-  expect overlaps_in(Cable { cores: both }) == expected
-  expect overlaps_in(Cable { cores: [pair, other] }) == expected
-  expect overlaps_in(Cable { cores: queue }) == expected
-  expect overlaps_in(Cable { cores: Set.of(both) }) == expected
-  expect overlaps_in(Cable { cores: Map.of_pairs([(0, pair), (1, other)]) }) == expected
-  expect overlaps_in(Cable { cores: some(both) }) == expected
-  expect overlaps_in(Cable { cores: Box.of(both) }) == expected
-  expect overlaps_in(Cable { cores: Frozen.of(both) }) == expected
-  expect overlaps_in(Cable { cores: Bundle(both) }) == expected
+  expect short_report_on(Cable { cores: both }) == expected
+  expect short_report_on(Cable { cores: [pair, other] }) == expected
+  expect short_report_on(Cable { cores: queue }) == expected
+  expect short_report_on(Cable { cores: Set.of(both) }) == expected
+  expect short_report_on(Cable { cores: Map.of_pairs([(0, pair), (1, other)]) }) == expected
+  expect short_report_on(Cable { cores: some(both) }) == expected
+  expect short_report_on(Cable { cores: Box.of(both) }) == expected
+  expect short_report_on(Cable { cores: Frozen.of(both) }) == expected
+  expect short_report_on(Cable { cores: Bundle(both) }) == expected
 }
 
 type Duct = shared(List<Channel>) | split(List<List<Channel>>)
@@ -95,5 +89,5 @@ Duct is Plan { split as :fibres }
 
 test "a variant's case can be marked as fibres" {
   expect check(Duct.split([[Channel {}], [Channel {}]])).is_empty()
-  expect overlaps_in(Duct.shared([Channel {}, Channel {}])) == ["shared[0] and shared[1]"]
+  expect short_report_on(Duct.shared([Channel {}, Channel {}])) == ["shared[0] and shared[1]"]
 }

@@ -1,16 +1,10 @@
 // Maps whose keys print in ways that would give two fields the same path.
 
 import flexgrid { Plan, check }
+import ./helpers { short_report_on }
 
 data Channel { f: Int = 193_100_000, w: Int = 50_000 }
 Channel is Plan { f as :centre, w as :width }
-
-fn overlaps_in<T: Plan>(plan: T) -> List<Text> {
-  check(plan).map(problem => {
-    :overlap(a, b) = problem else panic("expected only overlaps")
-    "{a.centre.path} and {b.centre.path}"
-  })
-}
 
 data Port { shelf: Int, slot: Int }
 
@@ -25,7 +19,7 @@ fn rack(ports: [(Int, Int)]) -> Rack {
 }
 
 test "keys that print alike are told apart by their positions" {
-  expect overlaps_in(rack([(1, 1), (1, 2), (1, 3)])) == [
+  expect short_report_on(rack([(1, 1), (1, 2), (1, 3)])) == [
     "ports[#0: shelf 1].f and ports[#1: shelf 1].f",
     "ports[#0: shelf 1].f and ports[#2: shelf 1].f",
     "ports[#1: shelf 1].f and ports[#2: shelf 1].f",
@@ -33,7 +27,7 @@ test "keys that print alike are told apart by their positions" {
 }
 
 test "keys of the same type need no positions when they print differently" {
-  expect overlaps_in(rack([(1, 1), (2, 1)])) == ["ports[shelf 1].f and ports[shelf 2].f"]
+  expect short_report_on(rack([(1, 1), (2, 1)])) == ["ports[shelf 1].f and ports[shelf 2].f"]
 }
 
 data Unquoted { name: Text }
@@ -46,5 +40,5 @@ test "a key can't pass for a path through two maps" {
   inner = Map.of_pairs([(Unquoted { name: "b][c" }, Channel {})])
   other = Map.of_pairs([(Unquoted { name: "c" }, Channel {})])
   plan = Map.of_pairs([(Unquoted { name: "a" }, inner), (Unquoted { name: "a][b" }, other)])
-  expect overlaps_in(plan) == ["[#0: a][b][c].f and [#1: a][b][c].f"]
+  expect short_report_on(plan) == ["[#0: a][b][c].f and [#1: a][b][c].f"]
 }

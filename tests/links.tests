@@ -1,6 +1,7 @@
 // Plans that say which links each slot is on.
 
 import flexgrid { Plan, check }
+import ./helpers { short_report_on }
 
 data Service<T> { frequency: Int = 193_100_000, slot: Int = 50_000, route: T }
 Service<T: Plan> is Plan { frequency as :centre, slot as :width, route as :link }
@@ -9,15 +10,6 @@ data Network { services: List<Service<List<Text>>> }
 
 fn network(routes: [List<Text>]) -> Network {
   Network { services: routes.map(route => Service { route }) }
-}
-
-// Shortens each overlap's message to its slots' records and its ending.
-fn report_on<T: Plan>(plan: T) -> List<Text> {
-  check(plan).map(problem => {
-    :overlap(a, b) = problem else return "{problem}"
-    ending = "{problem}".trim_prefix("slots overlap: ({a}) and ({b})")
-    "{a.centre.path} and {b.centre.path}{ending}".replace(".frequency", "")
-  })
 }
 
 test "an overlap names each shared link once, in the first slot's order" {
@@ -32,7 +24,7 @@ test "an overlap names each shared link once, in the first slot's order" {
 }
 
 test "a slot that's on no link is compared with every other" {
-  expect report_on(network([["A-B"], ["B-C"], [], [" ", "D-E"]])) == [
+  expect short_report_on(network([["A-B"], ["B-C"], [], [" ", "D-E"]])) == [
     `link is blank: services[3].route[0] = " "`,
     "services[0] and services[2]",
     "services[1] and services[2]",
@@ -41,18 +33,18 @@ test "a slot that's on no link is compared with every other" {
 }
 
 test "a blank name neither sets a slot apart nor is shared" {
-  expect report_on(network([[" "], ["A-B"]]))[1..] == ["services[0] and services[1]"]
-  expect report_on(network([[" "], [" "]]))[2..] == ["services[0] and services[1]"]
-  expect report_on(network([[" ", "A-B"], [" ", "B-C"]])).size == 2
+  expect short_report_on(network([[" "], ["A-B"]]))[1..] == ["services[0] and services[1]"]
+  expect short_report_on(network([[" "], [" "]]))[2..] == ["services[0] and services[1]"]
+  expect short_report_on(network([[" ", "A-B"], [" ", "B-C"]])).size == 2
 }
 
 test "names match only if they're exactly equal" {
-  expect report_on(network([["A-B"], ["a-b"], ["B-A"], ["A-B "], ["7"], ["07"]]))
+  expect short_report_on(network([["A-B"], ["a-b"], ["B-A"], ["A-B "], ["7"], ["07"]]))
     == [`link has white space at an end: services[3].route[0] = "A-B "`]
 }
 
 test "shared names are quoted as a map's keys are" {
-  expect report_on(network([[`a"], "b`], [`a"], "b`]]))
+  expect short_report_on(network([[`a"], "b`], [`a"], "b`]]))
     == [`services[0] and services[1] on "a\"], \"b"`]
 }
 
@@ -75,7 +67,7 @@ test "a slot is on its hops' links, and on those of the records around it" {
     Span { id: 8, services: [routed(["7"])] },
   ]
 
-  expect report_on(Spans { spans }) == [
+  expect short_report_on(Spans { spans }) == [
     `spans[0].services[0] and spans[0].services[1] on "7"`,
     `spans[0].services[0] and spans[1].services[0] on "7"`,
     `spans[0].services[1] and spans[1].services[0] on "7"`,
@@ -84,7 +76,7 @@ test "a slot is on its hops' links, and on those of the records around it" {
 
 test "shared links go by where they're written, and not by how near they are" {
   span = Span { id: 0, services: [routed(["X", "Y"]), routed(["duct", "Y", "X"])], duct: "duct" }
-  expect report_on(span) == [`services[0] and services[1] on "0", "X", "Y", "duct"`]
+  expect short_report_on(span) == [`services[0] and services[1] on "0", "X", "Y", "duct"`]
 }
 
 test "an empty span's link stays in that span" {
@@ -102,7 +94,7 @@ Mapped is Plan { frequency as :centre, slot as :width }
 
 test "a map of hops gives the links that its hops mark" {
   services = [80, 81].map(port => Mapped { route: Map.of_pairs([(port, Hop { name: "A-B" })]) })
-  expect report_on(services) == [`[0] and [1] on "A-B"`]
+  expect short_report_on(services) == [`[0] and [1] on "A-B"`]
 }
 
 data Regenerated { name: Text, regenerator: Int? = none }
@@ -117,7 +109,7 @@ test "a hop that can hold a centre keeps its link for its own centres, even if i
     .is_empty()
 
   hop = Regenerated { name: "B-C", regenerator: 194_000_000 }
-  expect report_on([LongHaul { access: "A", hop }, LongHaul { access: "D", hop }])
+  expect short_report_on([LongHaul { access: "A", hop }, LongHaul { access: "D", hop }])
     == [`[0].hop.regenerator and [1].hop.regenerator on "B-C"`]
 }
 
@@ -133,15 +125,16 @@ Protected is Plan {
 
 test "a record's links add up" {
   plan = [Protected { working: "A", protection: "B" }, Protected { working: "B", protection: "C" }]
-  expect report_on(plan) == [`[0] and [1] on "B"`]
+  expect short_report_on(plan) == [`[0] and [1] on "B"`]
 }
 
 data Planes { planes: List<Network> }
 Planes is Plan { planes as :fibres }
 
 test "separate fibres are apart even on the same link" {
-  expect report_on(Planes { planes: [network([["A-B"], ["B-C"]]), network([["A-B"], ["A-B"]])] })
-    == [`planes[1].services[0] and planes[1].services[1] on "A-B"`]
+  expect short_report_on(Planes {
+    planes: [network([["A-B"], ["B-C"]]), network([["A-B"], ["A-B"]])],
+  }) == [`planes[1].services[0] and planes[1].services[1] on "A-B"`]
 }
 
 fn links_of<T: Plan + Copy>(route: T) -> List<Text> {

@@ -60,21 +60,21 @@ fn slivers(centre: Int, width: Int, guard: Int) -> Set<Int> {
   covered
 }
 
-fn field(path: Str, mhz: Int?) -> Field? { Field { path, mhz: try mhz } }
+fn optional_field(path: Str, mhz: Int?) -> Field? { Field { path, mhz: try mhz } }
 
 fn model(node: Node, default_mhz: Int? = none) -> List<Problem> {
-  default_width = field("", default_mhz)
+  default_width = optional_field("", default_mhz)
   var off_grid = List<Problem>(), no_width = List<Problem>(), covers = List<Cover>()
   var centres = List<Field?>(), widths = List<Field?>(), guards = List<Field?>()
   for d, bands in node.degrees {
     for b, band in bands {
-      band_width = field("degrees[{d}][{b}].width", band.width)
-      band_guard = field("degrees[{d}][{b}].guard", band.guard)
+      band_width = optional_field("degrees[{d}][{b}].width", band.width)
+      band_guard = optional_field("degrees[{d}][{b}].guard", band.guard)
       for c, channel in band.channels {
         path = "degrees[{d}][{b}].channels[{c}]"
         centre = Field { path: "{path}.centre", mhz: channel.centre }
-        own_width = field("{path}.width", channel.width)
-        own_guard = field("{path}.guard", channel.guard)
+        own_width = optional_field("{path}.width", channel.width)
+        own_guard = optional_field("{path}.guard", channel.guard)
         centres.push(centre)
         widths.push(own_width)
         guards.push(own_guard)

@@ -1,6 +1,7 @@
 // Plans with a centre that has an extra zero, a minus sign or the wrong unit.
 
 import flexgrid { Plan, check }
+import ./helpers { report_on }
 
 data Service { frequency: Int, slot: Int = 50_000, route: List<Text> = [] }
 Service is Plan { frequency as :centre, slot as :width, route as :link }
@@ -11,8 +12,6 @@ data Band { channels: List<Service> }
 fn band(frequencies: [Int]) -> Band {
   Band { channels: frequencies.map(frequency => Service { frequency }) }
 }
-
-fn report_on<T: Plan>(plan: T) -> List<Text> { check(plan).map(problem => "{problem}") }
 
 fn outside(at: Int, mhz: Int) -> Text {
   "centre is outside 100 to 400 THz: channels[{at}].frequency = {mhz} MHz"

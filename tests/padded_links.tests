@@ -1,6 +1,7 @@
 // Plans with a link whose name has stray white space at an end.
 
 import flexgrid { Link, Plan, Problem, check }
+import ./helpers { report_on }
 
 data Service { frequency: Int = 193_100_000, slot: Int = 50_000, route: List<Text> }
 Service is Plan { frequency as :centre, slot as :width, route as :link }
@@ -10,8 +11,6 @@ data Network { services: List<Service> }
 fn network(routes: [List<Text>]) -> Network {
   Network { services: routes.map(route => Service { route }) }
 }
-
-fn report_on<T: Plan>(plan: T) -> List<Text> { check(plan).map(problem => "{problem}") }
 
 test "a stray space can't hide a shared link behind a clean report" {
   expect report_on(network([["A-B"], ["A-B "]]))

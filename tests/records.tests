@@ -1,6 +1,7 @@
 // The two kinds of plan that the spec describes, checked as a user of the package would.
 
 import flexgrid { Field, Plan, Problem, Slot, check }
+import ./helpers { field }
 
 data Channel { name: Text = "", id: Int = 1, centre: Int, width: Int? = 50_000, guard: Int? = none }
 Channel is Plan { centre as :centre, width as :width, guard as :guard }
@@ -15,8 +16,6 @@ data Degree { bands: List<Band> }
 
 data Node { guard: Int? = none, degrees: List<Degree> }
 Node is Plan { guard as :guard }
-
-fn field(path: Str, mhz: Int) -> Field { Field { path, mhz } }
 
 fn guards_of(problem: Problem) -> (Field?, Field?) {
   :overlap(a, b) = problem else panic("expected an overlap")

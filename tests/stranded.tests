@@ -1,10 +1,7 @@
 // Plans with a width or a guard beside a centre that's absent.
 
 import flexgrid { Plan, check }
-
-fn report_on<T: Plan>(plan: T, default_width: Int? = 50_000) -> List<Text> {
-  check(plan, default_width).map(problem => "{problem}")
-}
+import ./helpers { report_on }
 
 fn stranded(field: Str) -> Text { "width or guard reaches no centre: {field} MHz" }
 
@@ -23,12 +20,12 @@ test "a width beside an absent monitor isn't silently replaced by the default" {
     "width or guard reaches no centre: channels[1].optics.slot = 100000 MHz",
   ]
 
-  expect report_on(line) == lost
-  expect report_on(line, none)[..2] == [
+  expect report_on(line, default_width: 50_000) == lost
+  expect report_on(line)[..2] == [
     "centre has no width: channels[0].frequency = 193100000 MHz",
     "centre has no width: channels[1].frequency = 193150000 MHz",
   ]
-  expect report_on(line, none)[2..] == lost
+  expect report_on(line)[2..] == lost
 }
 
 data Channel { frequency: Int? = none, slot: Int? = none, guard: Int? = none }
@@ -56,16 +53,16 @@ test "a guard beside an absent pilot is reported, unless every channel has its o
 }
 
 test "a spare channel in a list strands nothing" {
-  expect report_on(
-    [Channel { slot: 100_000, guard: 6_250 }, Channel { frequency: 193_100_000 }].list()
-  ).is_empty()
+  channels = [Channel { slot: 100_000, guard: 6_250 }, Channel { frequency: 193_100_000 }].list()
+  expect report_on(channels, default_width: 50_000).is_empty()
 }
 
 data Service { working: Channel, protection: Channel }
 
 test "nor does an unused protection channel, if the working one has its own width" {
   working = Channel { frequency: 193_100_000, slot: 50_000 }
-  expect report_on(Service { working, protection: Channel { slot: 50_000 } }).is_empty()
+  expect report_on(Service { working, protection: Channel { slot: 50_000 } }, default_width: 50_000)
+    .is_empty()
 }
 
 data Band { guard: Int? = none, channels: List<Channel> }
@@ -75,12 +72,13 @@ data Degree { l: Band, c: Band }
 
 test "nor does an empty band" {
   c = Band { channels: [Channel { frequency: 193_100_000 }] }
-  expect report_on(Degree { l: Band { guard: 6_250, channels: [] }, c }).is_empty()
+  expect report_on(Degree { l: Band { guard: 6_250, channels: [] }, c }, default_width: 50_000)
+    .is_empty()
 }
 
 test "a stranded field isn't applied, and a width from further out doesn't make up for it" {
   channels = [193_100_000, 193_150_000].map(frequency => Monitored { frequency })
-  expect report_on(Shelf { width: 50_000, channels }, none)
+  expect report_on(Shelf { width: 50_000, channels })
     == [stranded("channels[0].optics.slot = 100000"), stranded("channels[1].optics.slot = 100000")]
 }
 
@@ -89,7 +87,8 @@ Shelf is Plan { width as :width }
 
 test "stranded fields come between centres out of range and overlaps, with widths before guards" {
   spare = Channel { slot: 50_000, guard: 0 }
-  problems = report_on(Shelf { spare, channels: List.filled(2, Monitored { frequency: 6_250 }) })
+  shelf = Shelf { spare, channels: List.filled(2, Monitored { frequency: 6_250 }) }
+  problems = report_on(shelf, default_width: 50_000)
   expect problems[1..] == [
     "centre is outside 100 to 400 THz: channels[1].frequency = 6250 MHz",
     stranded("spare.slot = 50000"),
@@ -104,8 +103,10 @@ type Port = dark | lit(Channel, Optics)
 
 test "a tuple or a variant's case is a record that can hold the centre" {
   channel = Channel { frequency: 193_100_000 }
-  expect report_on([(channel, Optics {})].list()) == [stranded("[0].1.slot = 100000")]
-  expect report_on([Port.dark, :lit(channel, Optics {})].list())
+  expect report_on([(channel, Optics {})].list(), default_width: 50_000)
+    == [stranded("[0].1.slot = 100000")]
+  expect report_on([Port.dark, :lit(channel, Optics {})].list(), default_width: 50_000)
     == [stranded("[1].lit.1.slot = 100000")]
-  expect report_on(Port.lit(Channel { ..channel, slot: 50_000 }, Optics {})).is_empty()
+  expect report_on(Port.lit(Channel { ..channel, slot: 50_000 }, Optics {}), default_width: 50_000)
+    .is_empty()
 }

@@ -1,6 +1,7 @@
 // Plans that were loaded with blank cells, which became 0.
 
 import flexgrid { Plan, check }
+import ./helpers { report_on }
 
 data Channel { frequency: Int, slot: Int? }
 Channel is Plan { frequency as :centre, slot as :width }
@@ -9,8 +10,6 @@ data Band { channels: List<Channel>, slot: Int? = none, guard: Int? = none }
 Band is Plan { slot as :width, guard as :guard }
 
 fn channel(frequency: Int, slot: Int? = none) -> Channel { Channel { frequency, slot } }
-
-fn report_on<T: Plan>(plan: T) -> List<Text> { check(plan).map(problem => "{problem}") }
 
 fn zero_at(path: Str) -> Text { "centre or width is zero: {path} = 0 MHz" }
 
