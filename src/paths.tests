@@ -8,7 +8,7 @@ test "if two keys print alike, every key gets its position" {
   expect labels_for(["a", "a", "#0: a"]) == ["#0: a", "#1: a", "#2: #0: a"]
 }
 
-test "so it does if one key could pass for another and more of the path" {
+test "if one key could pass for another and more of the path, every key gets its position" {
   expect labels_for(["a][0", "a"]) == ["#0: a][0", "#1: a"]
   expect labels_for(["", "]"]) == ["#0: ", "#1: ]"]
 }

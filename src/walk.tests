@@ -202,7 +202,7 @@ test "no collection, in any owner, can hold a width or a guard apart from its ce
   expect verdicts_on_collections_of<Guarding?>().all(text => text.contains("collection of guards"))
 }
 
-test "the same owners are accepted if nothing would be dropped" {
+test "every kind of owner is accepted if no width or guard would be dropped" {
   verdicts = verdicts_on<Filter>()
     + verdicts_on<Guarding>()
     + verdicts_on_collections_of<Unmarked>()
@@ -324,7 +324,7 @@ type Bough = trunk(Trunk) | twig(Twig)
 data Twig { left: Bough, right: Bough }
 type Tail = distinct Box<(Tone, Tail)>?
 
-test "so they are when the item's type contains itself" {
+test "items whose type contains itself are accepted as fibres just when they can hold two centres" {
   expect_room_for_one<Patched>()
   expect_room_for_one<(RecordLoop, Tone)>()
   expect_room_for_two<Train>()

@@ -303,7 +303,7 @@ test "just the model's widths and guards are stranded, in order" (steps: [Step; 
   expect check(site, mhz) == expected_of(site, mhz)
 }
 
-test "so it is for every way to put an empty comb beside another, and under a third" {
+test "every way to put an empty comb beside another, and under a third, gets the model's report" {
   width = each<Width?>(none, 100)
   empty = Step.comb(false, false, 101, -1)
   other = Step.comb(each(false, true), each(false, true), width, each<Guard?>(none, -2))

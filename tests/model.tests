@@ -147,14 +147,14 @@ test "a check reports just what the model does, in the same order" (steps: List<
   expect check(node) == model(node)
 }
 
-test "so it does for every small plan of two channels in a band" {
+test "every small plan of two channels in a band gets the model's report" {
   first = Step.channel(8, each(none, some(-4), some(3), some(4)), each(none, some(-4), some(4)))
   second = Step.channel(each(4, 7, 8, 12), each(none, some(0), some(4)), each(none, some(0)))
   node = node_from([first, second, :band(each(none, some(-3), some(8)), each(none, some(-4)))])
   expect check(node) == model(node)
 }
 
-test "and for every way to leave their fields at 0" {
+test "every way to leave two channels' fields at 0 gets the model's report" {
   sizes: List<SignedUnits?> = [none, 0, 4]
   first = Step.channel(each(none, some(8)), each(sizes), none)
   second = Step.channel(each(none, some(8)), each(sizes), each(sizes))
@@ -162,12 +162,12 @@ test "and for every way to leave their fields at 0" {
   expect check(node) == model(node)
 }
 
-test "a check with a default width matches the model too" (steps: List<Step>, units: SignedUnits) {
+test "a check with a default width matches the model" (steps: List<Step>, units: SignedUnits) {
   node = node_from(steps)
   expect check(node, units * unit) == model(node, units * unit)
 }
 
-test "so it does for every way that two channels can get their widths" {
+test "every way to give two channels a width or the default gets the model's report" {
   sizes: List<SignedUnits?> = [none, -4, 0, 4]
   first = Step.channel(8, each(sizes), none)
   second = Step.channel(each(8, 12), each(sizes), none)
@@ -179,7 +179,7 @@ test "so it does for every way that two channels can get their widths" {
 fn is_not_overlap(problem: Problem) -> Bool { problem is not :overlap(_, _) }
 
 // The model only looks for overlaps near 0 and 193.1 THz.
-test "a plan of any centres has the model's other problems" (centres: List<i32>) {
+test "a plan of any centres gets the model's report, apart from overlaps" (centres: List<i32>) {
   channels = centres.map(centre => Channel { centre, width: none, guard: none })
   node = Node { degrees: [[Band { channels, width: 50_000, guard: none }]] }
   expect check(node).filter(is_not_overlap) == model(node).filter(is_not_overlap)

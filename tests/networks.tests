@@ -1,4 +1,4 @@
-// Compares checks of generated networks with a slow model that's written from the ticket's words.
+// Compares checks of generated networks with a slow model that's written from README.md's rules.
 
 import flexgrid { Field, Link, Plan, Problem, Slot, check }
 
@@ -173,13 +173,15 @@ test "a network's report is just what the model gives, in the same order" (steps
 }
 
 // Generated lists are often too short to nest deeply.
-test "so it is for a network of 40 steps" (steps: [Step; 40]) { expect_the_models_report(steps) }
+test "a network of 40 steps gets the model's report" (steps: [Step; 40]) {
+  expect_the_models_report(steps)
+}
 
-test "and for one where some slots take a default width" (steps: [Step; 40], width: Steps) {
+test "a network with a default width gets the model's report" (steps: [Step; 40], width: Steps) {
   expect_the_models_report(steps, mhz_of(width))
 }
 
-test "and for every way to put three slots in nested fibres, on a link or none" {
+test "every way to put three slots in nested fibres, on a link or none, gets the model's report" {
   var steps = List<Step>()
   for _ in 0..3 {
     steps.push(:service(1, 1, [each(none, some(Name.east), some(Name.west)), none]))

@@ -22,7 +22,7 @@ test "a mistyped centre can't hide its overlap behind a clean report" {
   expect report_on(band([193_100_000, mistyped])) == [outside(1, mistyped)]
 }
 
-test "such centres come after padded names, and a centre of 0 is only reported as zero" {
+test "centres out of range come after padded names, and a centre of 0 is only reported as zero" {
   services: List<Service> = [
     Service { frequency: 193_100_000 },
     Service { frequency: 1_931_000_000 },

@@ -38,7 +38,7 @@ test "white space is the same as for blank names, and is only reported at an end
   expect_reports_for("{char}")
 }
 
-test "so it is for characters of each size, and for those that only look blank" {
+test "white space of any byte length pads a name, and a character that only looks blank doesn't" {
   expect_reports_for(each("\t", "\u{85}", "\u{a0}", "\u{200b}", "\u{2060}", "\u{3000}"))
   expect_reports_for(each("\u{0}", "à", "\u{ad}", "\u{200e}", "\u{1f600}"))
 }

@@ -59,7 +59,7 @@ test "a spare channel in a list strands nothing" {
 
 data Service { working: Channel, protection: Channel }
 
-test "nor does an unused protection channel, if the working one has its own width" {
+test "an unused protection channel strands nothing, if the working one has its own width" {
   working = Channel { frequency: 193_100_000, slot: 50_000 }
   expect report_on(Service { working, protection: Channel { slot: 50_000 } }, default_width: 50_000)
     .is_empty()
@@ -70,7 +70,7 @@ Band is Plan { guard as :guard }
 
 data Degree { l: Band, c: Band }
 
-test "nor does an empty band" {
+test "an empty band strands nothing" {
   c = Band { channels: [Channel { frequency: 193_100_000 }] }
   expect report_on(Degree { l: Band { guard: 6_250, channels: [] }, c }, default_width: 50_000)
     .is_empty()

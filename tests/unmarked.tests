@@ -20,7 +20,7 @@ test "a history of merged revisions doesn't hold up a check" {
   expect check(Link { history }) == off_grid_at("channel.f")
 }
 
-test "nor does a long one" {
+test "a long history of revisions doesn't hold up a check" {
   var history = Frozen.of(Revision {})
   for _ in 0..100_000 { history = Frozen.of(Revision { parents: [history] }) }
   expect check(Link { history }) == off_grid_at("channel.f")
