@@ -4,12 +4,8 @@
 # since some kinds of claim are proved again for each user's types.
 set -e
 
-package=$PWD
-project=$(mktemp -d)
-trap 'rm -rf "$project"' EXIT
-cd "$project"
-head -n 1 "$package/package.stet" >package.stet
-stet add "$package" optics/flexgrid >/dev/null
+. test/support/projects.sh
+enter_project_with_flexgrid
 mkdir src
 
 cat >src/main.stet <<END
@@ -51,7 +47,8 @@ fn main() {
 }
 END
 
-{ stet prove && stet build; } >log 2>&1 || { cat log; exit 1; }
+quietly stet prove
+quietly stet build
 
 echo "995861 out of range" >expected
 slot='centre = 193100000 MHz, width = 50000 MHz'

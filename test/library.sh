@@ -4,23 +4,17 @@
 # on what the library uses.
 set -e
 
-package=$PWD
-work=$(mktemp -d)
-trap 'rm -rf "$work"' EXIT
-cd "$work"
-mkdir records
-head -n 1 "$package/package.stet" >records/package.stet
-(cd records && stet add "$package" optics/flexgrid >/dev/null 2>&1)
+. test/support/projects.sh
+enter_project_with_flexgrid
+library=$PWD
 status=0
 
 # Adds a library that declares $1.
 add() {
-  printf 'pub module\n\nimport optics/flexgrid\n\n%s\n' "$1" >records/records.stet
-  project=$(mktemp -d "$work/project.XXXXXX")
-  head -n 1 "$package/package.stet" >"$project/package.stet"
-  if ! (cd "$project" && stet add ../records operator/records) >log 2>&1; then
+  printf 'pub module\n\nimport optics/flexgrid\n\n%s\n' "$1" >"$library/records.stet"
+  enter_empty_project
+  if ! quietly stet add "$library" operator/records; then
     echo "Couldn't add: $1"
-    cat log
     status=1
   fi
 }

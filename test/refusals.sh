@@ -3,12 +3,8 @@
 # has to lend its private fields, which a test inside this one can't show.
 set -e
 
-package=$PWD
-project=$(mktemp -d)
-trap 'rm -rf "$project"' EXIT
-cd "$project"
-head -n 1 "$package/package.stet" >package.stet
-stet add "$package" optics/flexgrid >/dev/null
+. test/support/projects.sh
+enter_project_with_flexgrid
 mkdir src
 
 # Builds a program that declares $1, and checks a list of its type Shelf.

@@ -3,12 +3,8 @@
 # takes about a second, and would take many minutes if slots that are apart were compared.
 set -e
 
-package=$PWD
-project=$(mktemp -d)
-trap 'rm -rf "$project"' EXIT
-cd "$project"
-head -n 1 "$package/package.stet" >package.stet
-stet add "$package" optics/flexgrid >/dev/null
+. test/support/projects.sh
+enter_project_with_flexgrid
 mkdir src
 
 cat >src/main.stet <<'END'
@@ -72,7 +68,7 @@ fn main() {
 }
 END
 
-stet build >log 2>&1 || { cat log; exit 1; }
+quietly stet build
 
 cat >expected <<'END'
 fibres: 0 out of range, 0 more
