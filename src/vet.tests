@@ -1,6 +1,10 @@
 // Checking a plan of one of these types would stop the build, so the tests call the vetting itself.
 
 import type_parts { Read, Refused, Slice }
+import ./sample_types {
+  BoxLoop, Case, DequeLoop, Distinct, Filter, FrozenLoop, Guarding, Label, ListLoop, MapLoop,
+  MarkedLoop, Ping, Record, RecordLoop, Tone, Unmarked, VariantLoop,
+}
 
 fn record_refusal<R: record of Plan>() -> Text {
   vet_record<R>() catch e { return e.message }
@@ -11,14 +15,6 @@ fn variant_refusal<V: Plan + variant of Plan>() -> Text {
   vet_variant<V>() catch e { return e.message }
   "accepted"
 }
-
-data Tone { mhz: Int }
-Tone is Plan { mhz as :centre }
-
-data Filter { mhz: Int }
-Filter is Plan { mhz as :width }
-
-data Unmarked { centre: Int, width: Int }
 
 test "a plan has to have somewhere to keep a centre" {
   expect vet_plan<List<Tone?>>() succeeds
@@ -36,6 +32,7 @@ test "only whole megahertz can be marked" {
   expect record_refusal<Holder<List<Text?>>>() == reason
   expect record_refusal<Holder<Tone>>() == reason
   expect record_refusal<Holder<Map<Text, List<u32?>>>>() == "accepted"
+  expect record_refusal<Holder<Distinct<Distinct<Int>>>>() == "accepted"
 }
 
 data TwoGuards { low: Int, high: Int }
@@ -92,84 +89,19 @@ test "a map's keys can't be marked" {
   expect vet_key<(Text, Int)>() succeeds
 }
 
-// The tests below put each kind of type around others, since a walk only looks for a width or a
-// guard where the survey says that one can be.
-
-data Record<T> { value: T }
-type Case<T> = empty | full(T)
-type Distinct<T> = distinct T
-
-fn marks_of<T: Plan>() -> Set<Mark> { contents_of<T>().marks }
-
-fn marks_around<T: Plan + Key + Copy + Owned>() -> List<Set<Mark>> {
-  [
-    marks_of<Record<T>>(),
-    marks_of<(Int, T)>(),
-    marks_of<Case<T>>(),
-    marks_of<T?>(),
-    marks_of<Box<T>>(),
-    marks_of<Frozen<T>>(),
-    marks_of<Distinct<T>>(),
-    marks_of<Read<T>>(),
-    marks_of<List<T>>(),
-    marks_of<Slice<T>>(),
-    marks_of<[T; 2]>(),
-    marks_of<Deque<T>>(),
-    marks_of<Set<T>>(),
-    marks_of<Map<Int, T>>(),
-  ]
+fn is_refused_as_a_centre<T: Plan + Owned>() -> Bool {
+  record_refusal<Holder<T>>().contains("has to hold whole megahertz")
 }
 
-type Guarding = off | custom(Int)
-Guarding is Plan { custom as :guard }
-
-test "no kind of type hides a mark, or makes one up" {
-  expect marks_around<Unmarked>().all(marks => marks.is_empty())
-  expect marks_around<Tone>().all(marks => marks.keys() == [:centre])
-  expect marks_around<Filter>().all(marks => marks.keys() == [:width])
-  expect marks_around<Guarding>().all(marks => marks.keys() == [:guard])
-}
-
-test "a type that's met twice, or with other arguments, still shows its marks" {
-  expect marks_of<(Record<Int>, Record<Tone>, Record<Tone>, Case<Int>, Case<Filter>)>().keys()
-    == [:centre, :width]
-}
-
-// Only a record, a variant or a distinct type can contain itself. Each of these is all that's on
-// its loop, apart from the types that it goes through.
-data RecordLoop { next: List<RecordLoop> }
-type VariantLoop = end | next(List<VariantLoop>)
-type ListLoop = distinct List<ListLoop>
-type DequeLoop = distinct Deque<DequeLoop>
-type MapLoop = distinct Map<Int, MapLoop>
-type BoxLoop = distinct Box<BoxLoop>?
-type FrozenLoop = distinct Frozen<[FrozenLoop; 2]>?
-type Ping = distinct List<Pong>
-type Pong = distinct List<Ping>
-type MarkedLoop = distinct List<(MarkedLoop, Tone)>
-
-fn expect_just_the_marks_beside<Loop: Plan + Owned>() {
-  expect marks_of<Loop>().is_empty()
-  expect marks_of<(Loop, Loop, Tone)>().keys() == [:centre]
-  expect record_refusal<Holder<Loop>>().contains("has to hold whole megahertz")
-}
-
-test "the survey ends on every kind of type that contains itself" {
-  expect_just_the_marks_beside<RecordLoop>()
-  expect_just_the_marks_beside<VariantLoop>()
-  expect_just_the_marks_beside<ListLoop>()
-  expect_just_the_marks_beside<DequeLoop>()
-  expect_just_the_marks_beside<MapLoop>()
-  expect_just_the_marks_beside<BoxLoop>()
-  expect_just_the_marks_beside<FrozenLoop>()
-  expect_just_the_marks_beside<Ping>()
-  expect marks_of<MarkedLoop>().keys() == [:centre]
-}
-
-test "a wrapper that's met twice, or with other arguments, still shows its marks" {
-  expect marks_of<(Distinct<Int>, Distinct<Tone>, Distinct<Tone>, Box<Int>, Box<Filter>)>().keys()
-    == [:centre, :width]
-  expect record_refusal<Holder<Distinct<Distinct<Int>>>>() == "accepted"
+test "no kind of type that only contains itself can be marked as a centre" {
+  expect is_refused_as_a_centre<RecordLoop>()
+  expect is_refused_as_a_centre<VariantLoop>()
+  expect is_refused_as_a_centre<ListLoop>()
+  expect is_refused_as_a_centre<DequeLoop>()
+  expect is_refused_as_a_centre<MapLoop>()
+  expect is_refused_as_a_centre<BoxLoop>()
+  expect is_refused_as_a_centre<FrozenLoop>()
+  expect is_refused_as_a_centre<Ping>()
 }
 
 // Vets each kind of type that could own a T, beside a centre.
@@ -336,9 +268,6 @@ test "items whose type contains itself are accepted as fibres just when they can
 
 type Usd = Decimal(2)
 
-data Label<T> { value: T }
-Label<T: Plan> is Plan { value as :link }
-
 test "only text or whole numbers can be links" {
   reason = "`Label.value` is marked as a link, so it has to hold text or a whole number, or a collection of them."
   expect record_refusal<Label<Bool>>() == reason
@@ -426,7 +355,6 @@ test "a link or fibres that could apply to no centre are refused by name" {
 }
 
 test "any number of links can be given to the record around them, from any kind of type" {
-  expect marks_around<Label<Text>>().all(marks => marks.keys() == [:link])
   verdicts = verdicts_on<Routing>() + verdicts_on_collections_of<(Label<Text>, Label<Int>)>()
   expect (verdicts + [variant_refusal<Routing>()]).all(text => text == "accepted")
 }
