@@ -91,3 +91,19 @@ test "a variant's case can be marked as fibres" {
   expect check(Duct.split([[Channel {}], [Channel {}]])).is_empty()
   expect short_report_on(Duct.shared([Channel {}, Channel {}])) == ["shared[0] and shared[1]"]
 }
+
+data Named { name: Text, channels: List<Channel> }
+Named is Plan { name as :link }
+
+test "a fibre that's listed twice is two fibres" {
+  cores = List.filled(2, Named { name: "A-B", channels: [Channel {}] })
+  expect check(Cable { cores }).is_empty()
+  expect short_report_on(cores) == [`[0].channels[0] and [1].channels[0] on "A-B"`]
+}
+
+data Monitored { frequency: Int = 193_100_000, slot: Int = 50_000, monitor: Int? = none }
+Monitored is Plan { frequency as :centre, slot as :width, monitor as :centre }
+
+test "channels that could each hold a second centre are accepted as fibres" {
+  expect check(Cable { cores: List.filled(2, Monitored {}) }).is_empty()
+}

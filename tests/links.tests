@@ -43,6 +43,16 @@ test "names match only if they're exactly equal" {
     == [`link has white space at an end: services[3].route[0] = "A-B "`]
 }
 
+test "a placeholder or an unsplit route is a link of its own" {
+  expect check(network([["A-B"], ["N/A"]])).is_empty()
+  expect check(network([["B-C"], ["A-B,B-C"]])).is_empty()
+}
+
+test "each byte of an address is a link of its own" {
+  addresses: List<[u8; 4]> = [[10, 0, 0, 1], [10, 0, 0, 2]]
+  expect short_report_on(addresses.map(route => Service { route })) == [`[0] and [1] on "10", "0"`]
+}
+
 test "shared names are quoted as a map's keys are" {
   expect short_report_on(network([[`a"], "b`], [`a"], "b`]]))
     == [`services[0] and services[1] on "a\"], \"b"`]
@@ -87,6 +97,19 @@ test "an empty span's link stays in that span" {
   ]
 
   expect check(Spans { spans }).is_empty()
+}
+
+data Tabled { links: List<Hop>, services: List<Routed> }
+
+data SkippedTable { links: List<Hop>, services: List<Routed> }
+SkippedTable is Plan { skip links }
+
+test "a table of hops puts every service on all of its links, unless it's skipped" {
+  links: List<Hop> = [Hop { name: "A-B" }, Hop { name: "C-D" }]
+  services: List<Routed> = [routed(["A-B"]), routed(["C-D"])]
+  expect short_report_on(Tabled { links, services })
+    == [`services[0] and services[1] on "A-B", "C-D"`]
+  expect check(SkippedTable { links, services }).is_empty()
 }
 
 data Mapped { frequency: Int = 193_100_000, slot: Int = 50_000, route: Map<Int, Hop> }

@@ -1,6 +1,7 @@
 // Plans that keep a width or a guard in a record of its own, beside the centres that it's for.
 
 import flexgrid { Plan, check }
+import ./helpers { report_on }
 
 // Lists the paths of the width and the guard of each slot, in each overlap.
 fn sizes_in<T: Plan>(plan: T) -> List<Text> {
@@ -68,4 +69,24 @@ test "a guard stays in its record when two types contain each other" {
   }
 
   expect sizes_in(route) == ["channel.filter.mhz -", "link.next.channel.filter.mhz link.guard"]
+}
+
+data Carrier { frequency: Int, slot: Int = 50_000 }
+Carrier is Plan { frequency as :centre, slot as :width }
+
+data PilotSettings { guard: Int = 6_250, slot: Int = 12_500, pilot: Int }
+PilotSettings is Plan { guard as :guard, slot as :width, pilot as :centre }
+
+data Piloted { settings: PilotSettings, channels: List<Carrier> }
+
+fn piloted(pilot: Int) -> Piloted {
+  channels = [193_100_000, 193_150_000].map(frequency => Carrier { frequency })
+  Piloted { settings: PilotSettings { pilot }, channels }
+}
+
+test "settings that hold a pilot give their width and guard to the pilot alone" {
+  expect report_on(piloted(195_000_000)).is_empty()
+  expect report_on(piloted(193_181_250)) == [
+    "slots overlap: (settings.pilot = 193181250 MHz, settings.slot = 12500 MHz, settings.guard = 6250 MHz) and (channels[1].frequency = 193150000 MHz, channels[1].slot = 50000 MHz)",
+  ]
 }

@@ -110,3 +110,21 @@ test "a tuple or a variant's case is a record that can hold the centre" {
   expect report_on(Port.lit(Channel { ..channel, slot: 50_000 }, Optics {}), default_width: 50_000)
     .is_empty()
 }
+
+data Monitor { frequency: Int }
+Monitor is Plan { frequency as :centre }
+
+data NestedOptics { slot: Int = 100_000, monitor: Monitor? = none }
+NestedOptics is Plan { slot as :width }
+
+data Nested { frequency: Int, optics: NestedOptics = NestedOptics {} }
+Nested is Plan { frequency as :centre }
+
+test "an absent centre that's marked further in strands nothing" {
+  channels = [193_100_000, 193_150_000].map(frequency => Nested { frequency })
+  expect report_on(channels, default_width: 50_000).is_empty()
+  expect report_on(channels) == [
+    "centre has no width: [0].frequency = 193100000 MHz",
+    "centre has no width: [1].frequency = 193150000 MHz",
+  ]
+}
