@@ -1,7 +1,7 @@
 // The harm that a clean report has to rule out, stated without the rules that lead to it.
 
 import ./src/findings { Channel, Findings, Run }
-import ./src/problems { Problem, clash, is_report_on }
+import ./src/problems { Problem, channels_clash, is_report_on }
 import ./src/slots { Field, Link, Slot, spans_overlap_when_slots_do }
 
 // If there are no problems, every channel has a centre from 100 to 400 THz and a width above 0, and
@@ -98,7 +98,7 @@ pub proof fn a_default_overlaps_as_if_written(found: Findings, mhz: Int, written
   require is_written_out(written, found, mhz)
   claim every i in 0..found.channels.size {
     every j in 0..found.channels.size {
-      clash(found.with_default_width(mhz), i, j) == clash(written, i, j)
+      channels_clash(found.with_default_width(mhz), i, j) == channels_clash(written, i, j)
     }
   }
 }

@@ -21,12 +21,13 @@ pub fn clashing_pairs(spans: [Span], places: [Place]) -> List<Pair> {
   pairs = ranked.map(ranks => pair_of(order[ranks.first], order[ranks.second]))
   prove every j in 0..order.size {
     every i in 0..j {
-      if clash(order[i], order[j], spans, places) or clash(order[j], order[i], spans, places) {
+      if spans_clash(order[i], order[j], spans, places)
+          or spans_clash(order[j], order[i], spans, places) {
         pairs.has(pair_of(order[i], order[j]))
       }
     }
   } by {
-    prove clash(i, j, sorted_spans, sorted_places)
+    prove spans_clash(i, j, sorted_spans, sorted_places)
   }
 
   pairs
@@ -75,11 +76,11 @@ fn partners_of(first: Size, members: Members, spans: [Span], places: [Place]) ->
   proved require lists_members_before(places.size, members, places)
   claim is_rising(result)
   claim every second in result {
-    first < second < spans.size and clash(first, second, spans, places)
+    first < second < spans.size and spans_clash(first, second, spans, places)
   }
 
   claim every second in first + 1..spans.size {
-    if clash(first, second, spans, places) { result.has(second) }
+    if spans_clash(first, second, spans, places) { result.has(second) }
   }
 
   var nearby = List<Size>()
@@ -100,7 +101,7 @@ fn partners_of(first: Size, members: Members, spans: [Span], places: [Place]) ->
   }
 
   prove every second in first + 1..spans.size {
-    if clash(first, second, spans, places) { nearby.has(second) }
+    if spans_clash(first, second, spans, places) { nearby.has(second) }
   } by {
     spec group = meeting_group(places[first], places[second])
     prove groups.has(group) and is_listed(second, group, members)
@@ -112,7 +113,7 @@ fn partners_of(first: Size, members: Members, spans: [Span], places: [Place]) ->
   nearby.dedup()
   prove every second in unsorted { nearby.has(second) }
   prove every second in first + 1..spans.size {
-    if clash(first, second, spans, places) { nearby.has(second) }
+    if spans_clash(first, second, spans, places) { nearby.has(second) }
   }
 
   nearby.filter(second => {
@@ -145,22 +146,24 @@ spec fn has_clashes_before(end: Int, pairs: [Pair], spans: [Span], places: [Plac
   (every pair in pairs {
     pair.first < end
       and pair.first < pair.second < spans.size
-      and clash(pair.first, pair.second, spans, places)
+      and spans_clash(pair.first, pair.second, spans, places)
   })
     and (every second in 0..spans.size {
       every first in 0..second {
-        if first < end and clash(first, second, spans, places) { pairs.has(Pair { first, second }) }
+        if first < end and spans_clash(first, second, spans, places) {
+          pairs.has(Pair { first, second })
+        }
       }
     })
     and pairs.all_distinct(pair => pair)
 }
 
-pub spec fn clash(i: Int, j: Int, spans: [Span], places: [Place]) -> Bool {
+pub spec fn spans_clash(i: Int, j: Int, spans: [Span], places: [Place]) -> Bool {
   0 <= i < spans.size
     and 0 <= j < spans.size
     and places.size == spans.size
     and spans[i].overlaps(spans[j])
-    and not are_apart(places[i], places[j])
+    and not places_are_apart(places[i], places[j])
 }
 
 spec fn go_upward(spans: [Span]) -> Bool {

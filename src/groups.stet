@@ -4,7 +4,7 @@
 // enough that the converse holds too, but only speed depends on that.
 
 import ./findings { Run }
-import ./places { Place, are_apart }
+import ./places { Place, places_are_apart }
 
 // The channels that are right in a fibre, or in the fibres inside that. A fibre that's none is the
 // whole plan.
@@ -98,7 +98,9 @@ pub spec fn looks_in(place: Place, group: Group) -> Bool {
 
 // A group in which one channel finds another, unless they're apart.
 pub spec fn meeting_group(seeker: Place, sought: Place) -> Group {
-  claim if not are_apart(seeker, sought) { looks_in(seeker, result) and is_in(sought, result) }
+  claim if not places_are_apart(seeker, sought) {
+    looks_in(seeker, result) and is_in(sought, result)
+  }
 
   is_within = every fibre in sought.fibres { seeker.fibres.has(fibre) }
   fibre: ByFibre = if is_within or seeker.fibres.first() == sought.fibres.first() {

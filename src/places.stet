@@ -51,12 +51,13 @@ spec fn fibres_for(at: Int, fibres: [Run]) -> List<Run> {
 }
 
 pub fn Place.is_apart_from(self, other: Place) -> Bool {
-  claim result == are_apart(self, other)
+  claim result == places_are_apart(self, other)
 
-  (@has_fibre_without(other) and other.has_fibre_without(self)) or @has_separate_links_from(other)
+  (@is_in_a_fibre_without(other) and other.is_in_a_fibre_without(self))
+    or @has_separate_links_from(other)
 }
 
-fn Place.has_fibre_without(self, other: Place) -> Bool {
+fn Place.is_in_a_fibre_without(self, other: Place) -> Bool {
   others = Set.of(other.fibres)
   @fibres.any(fibre => not others.has(fibre))
 }
@@ -73,7 +74,7 @@ pub fn Place.link_names(self) -> List<Text> {
   @links.map(name => copy name)
 }
 
-pub spec fn are_apart(a: Place, b: Place) -> Bool {
+pub spec fn places_are_apart(a: Place, b: Place) -> Bool {
   ((any fibre in a.fibres { not b.fibres.has(fibre) })
       and (any fibre in b.fibres { not a.fibres.has(fibre) }))
     or (a.links.size > 0 and b.links.size > 0 and every name in a.links { not b.links.has(name) })
@@ -87,5 +88,5 @@ pub proof fn places_are_apart_when_channels_are(
   j: Int,
 ) {
   require is_place_of(a, found, i), is_place_of(b, found, j)
-  claim are_apart(a, b) == found.are_apart(i, j)
+  claim places_are_apart(a, b) == found.are_apart(i, j)
 }

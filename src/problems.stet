@@ -189,7 +189,9 @@ fn overlaps_in(found: Findings) -> List<Problem> {
 
   places = places_in(found)
   prove every i in 0..channels.size {
-    every j in 0..channels.size { sweep.clash(i, j, spans, places) == clash(found, i, j) }
+    every j in 0..channels.size {
+      sweep.spans_clash(i, j, spans, places) == channels_clash(found, i, j)
+    }
   } by {
     places_are_apart_when_channels_are(places[i], places[j], found, i, j)
   }
@@ -291,7 +293,7 @@ spec fn reports_stranded_fields(problems: [Problem], found: Findings) -> Bool {
 }
 
 // The channels at these positions have to be reported as overlapping.
-pub spec fn clash(found: Findings, i: Int, j: Int) -> Bool {
+pub spec fn channels_clash(found: Findings, i: Int, j: Int) -> Bool {
   meet(found, i, j) and not found.are_apart(i, j)
 }
 
@@ -307,7 +309,9 @@ spec fn reports_only_overlaps(problems: [Problem], found: Findings) -> Bool {
   every problem in problems {
     if problem is :overlap(_, _) {
       any j in 0..found.channels.size {
-        any i in 0..j { is_overlap_of(problem, found, i, j) and clash(found, i, j) }
+        any i in 0..j {
+          is_overlap_of(problem, found, i, j) and channels_clash(found, i, j)
+        }
       }
     }
   }
@@ -316,7 +320,7 @@ spec fn reports_only_overlaps(problems: [Problem], found: Findings) -> Bool {
 spec fn reports_every_overlap(problems: [Problem], found: Findings) -> Bool {
   every j in 0..found.channels.size {
     every i in 0..j {
-      if clash(found, i, j) {
+      if channels_clash(found, i, j) {
         any problem in problems { is_overlap_of(problem, found, i, j) }
       }
     }
@@ -337,7 +341,7 @@ spec fn are_the_overlaps_at(pairs: [Pair], overlaps: [Problem], found: Findings)
     })
     and (every second in 0..found.channels.size {
       every first in 0..second {
-        pairs.has(Pair { first, second }) == clash(found, first, second)
+        pairs.has(Pair { first, second }) == channels_clash(found, first, second)
       }
     })
 }

@@ -3,7 +3,7 @@
 part grouped_sweep
 
 import ./groups { Group, groups_of, groups_to_look_in, is_in, meeting_group }
-import ./places { Place, are_apart }
+import ./places { Place, places_are_apart }
 import ./slots { Span }
 
 // The positions of two items in a list.
