@@ -12,7 +12,9 @@ pub module
 must be proved
 must only panic explicitly
 
+import ./src/judge
 import ./src/problems
+import ./src/rules
 import ./src/slots
 import ./src/walk
 
@@ -29,8 +31,8 @@ pub type Slot = slots.Slot
 // `default_width` is in whole megahertz, and is the width of each centre that gets none from the
 // plan. It's checked as the plan's own widths are.
 pub fn check<T: Plan>(plan: T, default_width: Int? = none) -> List<Problem> {
-  claim problems.is_report_on(result, walk.findings_of(plan).with_default_width(default_width))
-  claim if default_width is none { problems.is_report_on(result, walk.findings_of(plan)) }
+  claim rules.is_report_on(result, walk.findings_of(plan).with_default_width(default_width))
+  claim if default_width is none { rules.is_report_on(result, walk.findings_of(plan)) }
 
-  problems.problems_in(walk.findings_of(plan).with_default_width(default_width))
+  judge.problems_in(walk.findings_of(plan).with_default_width(default_width))
 }

@@ -1,7 +1,8 @@
 // The harm that a clean report has to rule out, stated without the rules that lead to it.
 
 import ./src/findings { Channel, Findings, Run }
-import ./src/problems { Problem, channels_clash, is_report_on }
+import ./src/problems { Problem }
+import ./src/rules { channels_clash, is_report_on }
 import ./src/slots { Field, Link, Slot, spans_overlap_when_slots_do }
 
 // If there are no problems, every channel has a centre from 100 to 400 THz and a width above 0, and

@@ -1,59 +1,22 @@
-import ./findings { Findings }
-import ./slots { Field, Slot }
-
-fn slot(name: Str, centre: Int, width: Int, guard: Int? = none) -> Slot {
-  Slot {
-    centre: Field { path: "{name}.centre", mhz: centre },
-    width: Field { path: "{name}.width", mhz: width },
-    guard: guard.map(mhz => Field { path: "{name}.guard", mhz }),
-  }
-}
-
-fn problems_with(slots: [Slot]) -> List<Problem> {
-  var found = Findings.new()
-  for at, each_slot in slots {
-    found.add_centre(each_slot.centre)
-    found.add_width(each_slot.width, at)
-    if each_slot.guard is some(guard) { found.add_guard(guard, at) }
+test "a problem prints with its paths and values" {
+  a = Slot {
+    centre: Field { path: "a.centre", mhz: 1 },
+    width: Field { path: "a.width", mhz: 2 },
+    guard: none,
   }
 
-  problems_in(found)
-}
+  b = Slot {
+    centre: Field { path: "b.centre", mhz: 3 },
+    width: Field { path: "b.width", mhz: -4 },
+    guard: Field { path: "b.guard", mhz: 5 },
+  }
 
-test "slots that are on the grid and only touch have no problems" {
-  expect problems_with([]).is_empty()
-  expect problems_with([slot("a", 193_100_000, 50_000), slot("b", 193_150_000, 50_000)]).is_empty()
-}
-
-test "a slot that's off the grid still takes part in overlaps" {
-  a = slot("a", 193_100_001, 40_000)
-  b = slot("b", 193_075_000, 12_500)
-  expect problems_with([a, b]) == [:off_grid(a.centre), :bad_width(a.width), :overlap(a, b)]
-}
-
-test "a negative width or guard can't make a clash look clean" {
-  a = slot("a", 193_100_000, 50_000)
-  b = slot("b", 193_100_000, -12_500)
-  c = slot("c", 193_125_000, 50_000, -25_000)
-  expect problems_with([a, b, c])
-    == [:negative(b.width), :negative(Field { path: "c.guard", mhz: -25_000 })]
-}
-
-test "a centre with no width is reported, and still checked against the grid" {
-  centre = Field { path: "centre", mhz: 1 }
-  var found = Findings.new()
-  found.add_centre(centre)
-  expect problems_in(found) == [:off_grid(centre), :no_width(centre), :out_of_range(centre)]
-}
-
-test "each kind of problem prints with its paths and values" {
-  a = slot("a", 1, 2)
-  b = slot("b", 3, -4, 5)
+  zero = Field { path: "c.width", mhz: 0 }
   expect "{Problem.off_grid(a.centre)}" == "centre is off the 6.25 GHz grid: a.centre = 1 MHz"
   expect "{Problem.bad_width(a.width)}" == "width isn't a multiple of 12.5 GHz: a.width = 2 MHz"
   expect "{Problem.no_width(a.centre)}" == "centre has no width: a.centre = 1 MHz"
   expect "{Problem.negative(b.width)}" == "width or guard is negative: b.width = -4 MHz"
-  expect "{Problem.zero(slot("c", 1, 0).width)}" == "centre or width is zero: c.width = 0 MHz"
+  expect "{Problem.zero(zero)}" == "centre or width is zero: c.width = 0 MHz"
   expect "{Problem.overlap(a, b)}"
     == "slots overlap: (a.centre = 1 MHz, a.width = 2 MHz) and (b.centre = 3 MHz, b.width = -4 MHz, b.guard = 5 MHz)"
 }
