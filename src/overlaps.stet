@@ -9,11 +9,9 @@ import ./sweep
 
 pub fn overlaps_in(found: Findings) -> List<Problem> {
   claim every problem in result { problem is :overlap(_, _) }
-  claim rules.reports_only_overlaps(result, found)
-  claim rules.reports_every_overlap(result, found)
-  claim rules.reports_no_overlap_twice(result, found)
   claim rules.has_one_overlap_for_each_pair(result, found)
   claim rules.is_in_order(result)
+  claim if found.has_no_slot_twice() { result.all_distinct(problem => problem) }
 
   channels = found.channels
   spans = channels.map(channel => channel.guarded_span())

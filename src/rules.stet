@@ -15,9 +15,6 @@ pub spec fn is_report_on(problems: [Problem], found: Findings) -> Bool {
     and reports_padded_links(problems, found)
     and reports_centres_out_of_range(problems, found)
     and reports_stranded_fields(problems, found)
-    and reports_only_overlaps(problems, found)
-    and reports_every_overlap(problems, found)
-    and reports_no_overlap_twice(problems, found)
     and has_one_overlap_for_each_pair(problems.filter(problem => problem is :overlap(_, _)), found)
     and is_in_order(problems)
     and (if found.has_no_path_twice() { problems.all_distinct(problem => problem) })
@@ -97,29 +94,8 @@ spec fn is_overlap_of(problem: Problem, found: Findings, i: Int, j: Int) -> Bool
   problem is :overlap(a, b) and found.slot_at(i) == a and found.slot_at(j) == b
 }
 
-pub spec fn reports_only_overlaps(problems: [Problem], found: Findings) -> Bool {
-  every problem in problems {
-    if problem is :overlap(_, _) {
-      any j in 0..found.channels.size {
-        any i in 0..j {
-          is_overlap_of(problem, found, i, j) and channels_clash(found, i, j)
-        }
-      }
-    }
-  }
-}
-
-pub spec fn reports_every_overlap(problems: [Problem], found: Findings) -> Bool {
-  every j in 0..found.channels.size {
-    every i in 0..j {
-      if channels_clash(found, i, j) {
-        any problem in problems { is_overlap_of(problem, found, i, j) }
-      }
-    }
-  }
-}
-
-// This goes by the channels' positions, so it holds whatever their paths are.
+// Each pair of channels that clash has one overlap, and there are no others. This goes by the
+// channels' positions, so it holds whatever their paths are.
 pub spec fn has_one_overlap_for_each_pair(overlaps: [Problem], found: Findings) -> Bool {
   any pairs: List<Pair> { are_the_overlaps_at(pairs, overlaps, found) }
 }
@@ -136,19 +112,6 @@ pub spec fn are_the_overlaps_at(pairs: [Pair], overlaps: [Problem], found: Findi
         pairs.has(Pair { first, second }) == channels_clash(found, first, second)
       }
     })
-}
-
-// A reader can only tell two slots apart by their paths and values.
-pub spec fn reports_no_overlap_twice(problems: [Problem], found: Findings) -> Bool {
-  if found.has_no_slot_twice() {
-    every j in 0..problems.size {
-      if problems[j] is :overlap(a, b) {
-        every i in 0..j {
-          problems[i] != :overlap(a, b) and problems[i] != :overlap(b, a)
-        }
-      }
-    }
-  }
 }
 
 pub spec fn is_in_order(problems: [Problem]) -> Bool {
