@@ -264,12 +264,6 @@ pub spec fn Findings.slot_at(self, at: Int) -> Slot? {
   }
 }
 
-pub spec fn Findings.has_no_slot_twice(self) -> Bool {
-  every j in 0..@channels.size {
-    every i in 0..j { @slot_at(i) is none or @slot_at(i) != @slot_at(j) }
-  }
-}
-
 // The number of fields that were found at a path.
 pub spec fn Findings.count_at(self, path: Str) -> Int {
   @channels.count(channel => channel.centre.path == path)
@@ -282,13 +276,16 @@ pub spec fn Findings.has_no_path_twice(self) -> Bool {
   every path: Text { @count_at(path) <= 1 }
 }
 
+pub spec fn Findings.has_no_field_twice(self) -> Bool {
+  @channels.all_distinct(channel => channel.centre)
+    and (@widths + @guards).all_distinct(field => field)
+    and (every channel in @channels { not @widths.has(channel.centre) })
+    and @mentions.all_distinct(mention => mention.link)
+}
+
 pub proof fn fields_with_their_own_paths_differ(found: Findings) {
   require found.has_no_path_twice()
-  claim found.channels.all_distinct(channel => channel.centre)
-  claim (found.widths + found.guards).all_distinct(field => field)
-  claim every channel in found.channels { not found.widths.has(channel.centre) }
-  claim found.has_no_slot_twice()
-  claim found.mentions.all_distinct(mention => mention.link)
+  claim found.has_no_field_twice()
 
   spec channels = found.channels
   prove every j in 0..channels.size {

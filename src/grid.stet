@@ -4,14 +4,6 @@ pub const anchor_mhz = 193_100_000
 pub const centre_step_mhz = 6_250
 pub const width_step_mhz = 12_500
 
-// These leave plenty of room around the optical bands, but not a factor of ten.
-const lowest_centre_mhz = 100_000_000
-const highest_centre_mhz = 400_000_000
-
-pub fn is_in_range(centre_mhz: Int) -> Bool {
-  lowest_centre_mhz <= centre_mhz <= highest_centre_mhz
-}
-
 pub fn is_on_grid(centre_mhz: Int) -> Bool {
   claim result == ((centre_mhz - 193_100_000) % 6_250 == 0)
 

@@ -11,7 +11,7 @@ pub fn overlaps_in(found: Findings) -> List<Problem> {
   claim every problem in result { problem is :overlap(_, _) }
   claim rules.has_one_overlap_for_each_pair(result, found)
   claim rules.is_in_order(result)
-  claim if found.has_no_slot_twice() { result.all_distinct(problem => problem) }
+  claim if found.has_no_field_twice() { result.all_distinct(problem => problem) }
 
   channels = found.channels
   spans = channels.map(channel => channel.guarded_span())

@@ -9,7 +9,8 @@ import ./sweep { Pair }
 pub spec fn is_report_on(problems: [Problem], found: Findings) -> Bool {
   reports_off_grid_centres(problems, found)
     and reports_bad_widths(problems, found)
-    and reports_unusable_fields(problems, found)
+    and reports_centres_with_no_width(problems, found)
+    and reports_negative_fields(problems, found)
     and reports_zeros(problems, found)
     and reports_blank_links(problems, found)
     and reports_padded_links(problems, found)
@@ -34,11 +35,17 @@ pub spec fn reports_bad_widths(problems: [Problem], found: Findings) -> Bool {
   }
 }
 
-pub spec fn reports_unusable_fields(problems: [Problem], found: Findings) -> Bool {
+pub spec fn reports_centres_with_no_width(problems: [Problem], found: Findings) -> Bool {
+  every centre: Field {
+    problems.has(:no_width(centre))
+      == found.channels.any(channel => channel.centre == centre and channel.width is none)
+  }
+}
+
+pub spec fn reports_negative_fields(problems: [Problem], found: Findings) -> Bool {
   every field: Field {
-    is_unsized = found.channels.any(channel => channel.centre == field and channel.width is none)
-    is_negative = field.mhz < 0 and (found.widths.has(field) or found.guards.has(field))
-    problems.has(:no_width(field)) == is_unsized and problems.has(:negative(field)) == is_negative
+    problems.has(:negative(field))
+      == (field.mhz < 0 and (found.widths.has(field) or found.guards.has(field)))
   }
 }
 
