@@ -38,6 +38,7 @@ fn joined(take front: List<Problem>, take back: List<Problem>) -> List<Problem> 
     result.has(problem) == ((old front).has(problem) or (old back).has(problem))
   }
 
+  if back.is_empty() { return front }
   if front.size >= back.size { return front + back }
   back.replace_range(0, 0, front)
   back
