@@ -11,14 +11,15 @@ pub fn Channel.guarded_span(self) -> Span {
   slots.guarded_span(@centre.mhz, width.mhz, @guard?.mhz else 0)
 }
 
-pub fn Channel.slot(self, take links: List<Text>) -> Slot {
+// A channel doesn't know its links, so the slot has none yet.
+pub fn Channel.slot(self) -> Slot {
   proved require @width is not none
   claim result.centre == @centre and result.width == @width and result.guard == @guard
-  claim result.links == old links
+  claim result.links.is_empty()
 
   // This can't happen, but `stet add` doesn't prove a `never` here for a library built on this one.
   width = @width else panic("a slot has a width")
-  Slot { centre: @centre, width, guard: @guard, links }
+  Slot { centre: @centre, width, guard: @guard }
 }
 
 // The positions of some channels that were found one after another, as those in a record are.

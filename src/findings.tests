@@ -17,7 +17,7 @@ test "a width or a guard goes to the later channels that lack one" {
     (field("band's width"), field("band's guard")),
     (field("own width"), field("own guard")),
   ]
-  expect found.channels[1..].map(channel => channel.slot([]).centre.path) == ["plain", "special"]
+  expect found.channels[1..].map(channel => channel.slot().centre.path) == ["plain", "special"]
 }
 
 test "a width is kept even if no channel uses it" {

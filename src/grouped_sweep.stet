@@ -6,33 +6,6 @@ part of sweep
 // The positions of the spans in each group, from the lowest up.
 type Members = Map<Group, List<Size>>
 
-// Returns the pairs that overlap and aren't apart, in the order of `overlapping_pairs`.
-pub fn clashing_pairs(spans: [Span], places: [Place]) -> List<Pair> {
-  proved require places.size == spans.size
-  claim is_each_clash_once(result, spans, places)
-  claim every j in 0..result.size {
-    every i in 0..j { result[i].low_edge(spans) <= result[j].low_edge(spans) }
-  }
-
-  order = order_by_low_edge(spans)
-  sorted_spans = order.map(at => spans[at])
-  sorted_places = order.map(at => places[at])
-  ranked = sweep_groups(sorted_spans, sorted_places)
-  pairs = ranked.map(ranks => pair_of(order[ranks.first], order[ranks.second]))
-  prove every j in 0..order.size {
-    every i in 0..j {
-      if spans_clash(order[i], order[j], spans, places)
-          or spans_clash(order[j], order[i], spans, places) {
-        pairs.has(pair_of(order[i], order[j]))
-      }
-    }
-  } by {
-    prove spans_clash(i, j, sorted_spans, sorted_places)
-  }
-
-  pairs
-}
-
 fn sweep_groups(spans: [Span], places: [Place]) -> List<Pair> {
   proved require places.size == spans.size, go_upward(spans)
   claim is_each_clash_once(result, spans, places)
@@ -135,41 +108,6 @@ fn starting_inside(first: Size, positions: [Size], spans: [Span]) -> [Size] {
   var end = start
   while end < positions.size and spans[positions[end]].low < spans[first].high { end += 1 }
   positions[start..end]
-}
-
-// The list has every pair that clashes, once, with its earlier position first, and has no others.
-pub spec fn is_each_clash_once(pairs: [Pair], spans: [Span], places: [Place]) -> Bool {
-  has_clashes_before(spans.size, pairs, spans, places)
-}
-
-spec fn has_clashes_before(end: Int, pairs: [Pair], spans: [Span], places: [Place]) -> Bool {
-  (every pair in pairs {
-    pair.first < end
-      and pair.first < pair.second < spans.size
-      and spans_clash(pair.first, pair.second, spans, places)
-  })
-    and (every second in 0..spans.size {
-      every first in 0..second {
-        if first < end and spans_clash(first, second, spans, places) {
-          pairs.has(Pair { first, second })
-        }
-      }
-    })
-    and pairs.all_distinct(pair => pair)
-}
-
-pub spec fn spans_clash(i: Int, j: Int, spans: [Span], places: [Place]) -> Bool {
-  0 <= i < spans.size
-    and 0 <= j < spans.size
-    and places.size == spans.size
-    and spans[i].overlaps(spans[j])
-    and not places_are_apart(places[i], places[j])
-}
-
-spec fn go_upward(spans: [Span]) -> Bool {
-  every j in 0..spans.size {
-    every i in 0..j { spans[i].low <= spans[j].low }
-  }
 }
 
 spec fn is_rising(positions: [Size]) -> Bool {

@@ -9,34 +9,36 @@ import ./slots { Span }
 // The positions of two items in a list.
 pub data Pair { first: Size, second: Size }
 
-// The list has every pair that overlaps, once, with its earlier position first, and has no others.
-pub spec fn is_each_overlap_once(pairs: [Pair], spans: [Span]) -> Bool {
-  (every pair in pairs {
-    pair.first < pair.second < spans.size and spans[pair.first].overlaps(spans[pair.second])
-  })
-    and (every second in 0..spans.size {
-      every first in 0..second {
-        if spans[first].overlaps(spans[second]) { pairs.has(Pair { first, second }) }
-      }
-    })
-    and pairs.all_distinct(pair => pair)
-}
-
-spec fn Pair.low_edge(self, spans: [Span]) -> Int {
-  require @first < spans.size, @second < spans.size
-
-  min(spans[@first].low, spans[@second].low)
-}
-
-// Returns the pairs that overlap, from the low end of the spectrum up.
-pub fn overlapping_pairs(spans: [Span]) -> List<Pair> {
-  claim is_each_overlap_once(result, spans)
+// Returns the pairs that overlap and aren't apart, from the low end of the spectrum up. If there
+// are no places, no spans are apart.
+pub fn clashing_pairs(spans: [Span], places: [Place]?) -> List<Pair> {
+  proved require if places is some(all) { all.size == spans.size }
+  claim is_each_clash_once(result, spans, places)
   claim every j in 0..result.size {
     every i in 0..j { result[i].low_edge(spans) <= result[j].low_edge(spans) }
   }
 
   order = order_by_low_edge(spans)
-  sweep(order.map(at => spans[at])).map(ranks => pair_of(order[ranks.first], order[ranks.second]))
+  sorted_spans = order.map(at => spans[at])
+  sorted_places = places.map(all => order.map(at => all[at]))
+  ranked = match sorted_places {
+    some(all) => sweep_groups(sorted_spans, all)
+    none => sweep(sorted_spans)
+  }
+
+  pairs = ranked.map(ranks => pair_of(order[ranks.first], order[ranks.second]))
+  prove every j in 0..order.size {
+    every i in 0..j {
+      if spans_clash(order[i], order[j], spans, places)
+          or spans_clash(order[j], order[i], spans, places) {
+        pairs.has(pair_of(order[i], order[j]))
+      }
+    }
+  } by {
+    prove spans_clash(i, j, sorted_spans, sorted_places)
+  }
+
+  pairs
 }
 
 fn pair_of(a: Size, b: Size) -> Pair { Pair { first: min(a, b), second: max(a, b) } }
@@ -56,11 +58,8 @@ fn order_by_low_edge(spans: [Span]) -> List<Size> {
 
 // Compares each span with those that start before it ends, which come straight after it.
 fn sweep(spans: [Span]) -> List<Pair> {
-  proved require every j in 0..spans.size {
-    every i in 0..j { spans[i].low <= spans[j].low }
-  }
-
-  claim is_each_overlap_once(result, spans)
+  proved require go_upward(spans)
+  claim is_each_clash_once(result, spans, none)
   claim is_sorted_by_first(result)
 
   var pairs = List<Pair>()
@@ -74,6 +73,48 @@ fn sweep(spans: [Span]) -> List<Pair> {
   }
 
   pairs
+}
+
+// The list has every pair that clashes, once, with its earlier position first, and has no others.
+pub spec fn is_each_clash_once(pairs: [Pair], spans: [Span], places: [Place]?) -> Bool {
+  has_clashes_before(spans.size, pairs, spans, places)
+}
+
+spec fn has_clashes_before(end: Int, pairs: [Pair], spans: [Span], places: [Place]?) -> Bool {
+  (every pair in pairs {
+    pair.first < end
+      and pair.first < pair.second < spans.size
+      and spans_clash(pair.first, pair.second, spans, places)
+  })
+    and (every second in 0..spans.size {
+      every first in 0..second {
+        if first < end and spans_clash(first, second, spans, places) {
+          pairs.has(Pair { first, second })
+        }
+      }
+    })
+    and pairs.all_distinct(pair => pair)
+}
+
+pub spec fn spans_clash(i: Int, j: Int, spans: [Span], places: [Place]?) -> Bool {
+  0 <= i < spans.size
+    and 0 <= j < spans.size
+    and spans[i].overlaps(spans[j])
+    and if places is some(all) {
+      all.size == spans.size and not places_are_apart(all[i], all[j])
+    }
+}
+
+spec fn go_upward(spans: [Span]) -> Bool {
+  every j in 0..spans.size {
+    every i in 0..j { spans[i].low <= spans[j].low }
+  }
+}
+
+spec fn Pair.low_edge(self, spans: [Span]) -> Int {
+  require @first < spans.size, @second < spans.size
+
+  min(spans[@first].low, spans[@second].low)
 }
 
 // The sweep has dealt with the pairs that come before this one, and with no others.

@@ -2,7 +2,7 @@ import ./slots { Span }
 
 fn pairs_among(edges: [(Int, Int)]) -> List<(Size, Size)> {
   spans = edges.map(((low, high)) => Span { low, high })
-  overlapping_pairs(spans).map(pair => (pair.first, pair.second))
+  clashing_pairs(spans, none).map(pair => (pair.first, pair.second))
 }
 
 test "there's no pair among fewer than two spans" {
