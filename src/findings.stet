@@ -28,9 +28,6 @@ pub data Run { start: Size, end: Size }
 // A link, and the channels that it's for. Those are none until the walk leaves their record.
 pub data Mention { link: Link, channels: Run? = none }
 
-// A width or a guard whose record has a field that's marked as a centre, but holds no centre.
-pub type Idle = width(Field) | guard(Field)
-
 // A width or a guard is listed once, however many channels it applies to.
 pub type Findings {
   pub readonly channels: List<Channel> = [],
@@ -40,9 +37,7 @@ pub type Findings {
   pub readonly fibres: List<Run> = [],
   // These are in the plan's order.
   pub readonly mentions: List<Mention> = [],
-  // These wait for the walk to leave a record that holds a centre, or an item of a collection.
-  pub readonly idle: List<Idle> = [],
-  // The idle widths and guards that a centre beside them went without.
+  // The widths and guards that were kept for an absent centre, while one beside them went without.
   pub readonly stranded: Set<Field> = Set(),
 }
   // No slot is sized by a field that goes unchecked.
@@ -53,11 +48,6 @@ pub type Findings {
 
   // A report finds the stranded fields among the widths and guards, so it can't miss one.
   claim every field in @stranded { @widths.has(field) or @guards.has(field) }
-  claim every waiting in @idle {
-    (if waiting is :width(width) { @widths.has(width) })
-      and (if waiting is :guard(guard) { @guards.has(guard) })
-  }
-
   claim every fibre in @fibres { fibre.end <= @channels.size }
   claim every mention in @mentions {
     if mention.channels is some(run) { run.end <= @channels.size }
@@ -66,7 +56,7 @@ pub type Findings {
 pub fn Findings.new() -> Findings {
   claim result.channels.is_empty() and result.widths.is_empty() and result.guards.is_empty()
   claim result.fibres.is_empty() and result.mentions.is_empty()
-  claim result.idle.is_empty() and result.stranded.is_empty()
+  claim result.stranded.is_empty()
 
   Findings {}
 }
@@ -83,7 +73,7 @@ pub fn Findings.add_centre(edit self, take centre: Field) {
 pub fn Findings.add_width(edit self, width: Field, start: Size) {
   claim @widths == old @widths + [width] and @guards == old @guards
   claim @fibres == old @fibres and @mentions == old @mentions
-  claim @idle == old @idle and identical(@stranded, old @stranded)
+  claim identical(@stranded, old @stranded)
   claim @channels.size == old @channels.size
   claim every at, before in old @channels {
     @channels[at]
@@ -100,7 +90,7 @@ pub fn Findings.add_width(edit self, width: Field, start: Size) {
 pub fn Findings.add_guard(edit self, guard: Field, start: Size) {
   claim @guards == old @guards + [guard] and @widths == old @widths
   claim @fibres == old @fibres and @mentions == old @mentions
-  claim @idle == old @idle and identical(@stranded, old @stranded)
+  claim identical(@stranded, old @stranded)
   claim @channels.size == old @channels.size
   claim every at, before in old @channels {
     @channels[at]
@@ -113,66 +103,23 @@ pub fn Findings.add_guard(edit self, guard: Field, start: Size) {
   }
 }
 
-// Adds a width or a guard that goes to no channel, and may turn out to be stranded.
-pub fn Findings.add_idle(edit self, idle: Idle) {
-  claim @idle == old @idle + [idle]
-  claim @widths == if idle is :width(width) { old @widths + [width] } else { old @widths }
-  claim @guards == if idle is :guard(guard) { old @guards + [guard] } else { old @guards }
-  claim identical(self, Findings { ..old self, idle: @idle, widths: @widths, guards: @guards })
-
-  match idle {
-    :width(width) => @widths.push(width)
-    :guard(guard) => @guards.push(guard)
+pub fn Findings.strand(edit self, field: Field) {
+  proved require @widths.has(field) or @guards.has(field)
+  claim every other: Field {
+    @stranded.has(other) == (other == field or (old @stranded).has(other))
   }
 
-  @idle.push(idle)
+  claim @differs_only_in_stranded(old self)
+
+  @stranded.add(field)
 }
 
-// Decides on the idle fields from `first_idle` on, as the walk leaves a record whose channels are
-// those from position `start` on. If it has none, they wait for a record further out.
-pub fn Findings.judge_idle(edit self, first_idle: Size, start: Size) {
-  claim identical(self, Findings { ..old self, idle: @idle, stranded: @stranded })
-  claim if start >= @channels.size { identical(self, old self) }
-  claim if start < @channels.size { @idle == (old @idle).first_items(first_idle) }
-  claim if start < @channels.size {
-    every field: Field {
-      @stranded.has(field)
-        == ((old @stranded).has(field) or any at in first_idle..old @idle.size {
-          strands((old @idle)[at], field, @channels[start..])
-        })
-    }
-  }
-
-  if first_idle >= @idle.size or start >= @channels.size { return }
-  lacks_width = @channels[start..].any(channel => channel.width is none)
-  lacks_guard = @channels[start..].any(channel => channel.guard is none)
-  for at in first_idle..@idle.size {
-    invariant every field: Field {
-      @stranded.has(field)
-        == ((old @stranded).has(field)
-          or any done in first_idle..at { strands(@idle[done], field, @channels[start..]) })
-    }
-
-    match @idle[at] {
-      :width(width) => if lacks_width { @stranded.add(width) }
-      :guard(guard) => if lacks_guard { @stranded.add(guard) }
-    }
-  }
-
-  @idle.truncate(first_idle)
-}
-
-spec fn strands(idle: Idle, field: Field, beside: [Channel]) -> Bool {
-  (idle == :width(field) and beside.any(channel => channel.width is none))
-    or (idle == :guard(field) and beside.any(channel => channel.guard is none))
-}
-
-// Lets off the idle fields from `first_idle` on, as the walk leaves an item of a collection.
-pub fn Findings.forget_idle(edit self, first_idle: Size) {
-  claim identical(self, Findings { ..old self, idle: @idle })
-  claim @idle == (old @idle).first_items(first_idle)
-
-  @idle.truncate(first_idle)
+pub spec fn Findings.differs_only_in_stranded(self, other: Findings) -> Bool {
+  @channels == other.channels
+    and @widths == other.widths
+    and @guards == other.guards
+    and @fibres == other.fibres
+    and @mentions == other.mentions
 }
 
 // Gives a default width to the channels that have none, as a record around the whole plan would. So

@@ -30,12 +30,12 @@ u16 is Markable {
 }
 
 every Markable is Plan {
-  fn walk(self, mark: Mark?, path: Str, edit found: Findings) -> Sizing {
+  fn walk(self, mark: Mark?, path: Str, edit walker: Walker) -> Sizing {
     match mark {
-      some(:centre) => found.add_centre(Field { path, mhz: @mhz() })
+      some(:centre) => walker.add_centre(Field { path, mhz: @mhz() })
       some(:width) => return Sizing { width: Field { path, mhz: @mhz() } }
       some(:guard) => return Sizing { guard: Field { path, mhz: @mhz() } }
-      some(:link) => found.add_link(Link { path, name: "{@mhz()}" })
+      some(:link) => walker.add_link(Link { path, name: "{@mhz()}" })
       some(:fibres) | none => {}
     }
 
@@ -79,8 +79,8 @@ every Index is Naming {
 }
 
 every Naming is Plan {
-  fn walk(self, mark: Mark?, path: Str, edit found: Findings) -> Sizing {
-    if mark is :link { found.add_link(Link { path, name: @link_name() }) }
+  fn walk(self, mark: Mark?, path: Str, edit walker: Walker) -> Sizing {
+    if mark is :link { walker.add_link(Link { path, name: @link_name() }) }
     Sizing {}
   }
 
@@ -99,6 +99,6 @@ Duration is Ignored
 every Decimal is Ignored {}
 
 every Ignored is Plan {
-  fn walk(self, _mark: Mark?, _path: Str, edit _found: Findings) -> Sizing { Sizing {} }
+  fn walk(self, _mark: Mark?, _path: Str, edit _walker: Walker) -> Sizing { Sizing {} }
   fn survey(edit _seen: Seen) -> Contents { Contents {} }
 }

@@ -6,6 +6,7 @@ import type_parts { Array, Optional, Place, Read, Refused, Slice }
 import ./findings { Findings }
 import ./paths { entry_path, item_path, labels_for, part_path, printed }
 import ./slots { Field, Link }
+import ./walker { Scope, Sizing, Start, Walker }
 
 // What a field of a plan holds.
 pub type Mark =
@@ -29,53 +30,37 @@ pub trait Plan reads {
 
   else "Say `may read` in its line if it has private fields, or `skip` the field that holds it."
 
-  // Adds the value's centres to `found`, and returns any width or guard for the record around it to
-  // apply. `mark` is that of the field that the value is in.
-  internal walk(self, mark: Mark?, path: Str, edit found: Findings) -> Sizing uses nothing
+  // Adds the value's centres and links to `walker`, and returns any width or guard for the record
+  // around it to apply. `mark` is that of the field that the value is in.
+  internal walk(self, mark: Mark?, path: Str, edit walker: Walker) -> Sizing uses nothing
 
   // Says what values of the type can hold. `seen` has the types that the survey has already
   // counted, so that it ends on a type that contains itself.
   internal survey(edit seen: Seen) -> Contents uses nothing
 }
 
-// A width and a guard that haven't been given to any centres yet.
-type Sizing { width: Field? = none, guard: Field? = none }
-
-// A type that could give two widths or two guards at once is refused, so nothing is overwritten.
-fn Sizing.add(edit self, take other: Sizing) {
-  if other.width is some(width) { @width = width }
-  if other.guard is some(guard) { @guard = guard }
-}
-
-// How many channels, links and idle fields there were when the walk went into a part of the plan.
-type Start { channel: Size, mention: Size, idle: Size }
-
-fn start_in(found: Findings) -> Start {
-  Start { channel: found.channels.size, mention: found.mentions.size, idle: found.idle.size }
-}
-
-// Applies these, and the links that were found since `start`, to the centres inside an Owner. A
-// type that can't hold centres, such as a band's settings, leaves them for its own owner to apply.
+// Gives a width and a guard, and the links that were found since `start`, to the centres inside an
+// Owner. A type that can't hold centres, such as a band's settings, leaves them for its own owner.
 // That goes by the type and not the value, so that an empty band's guard doesn't spread to other
-// bands. `marks_centre` says whether one of the Owner's own fields is marked as a centre.
+// bands.
 fn settle<Owner: Plan>(
-  take sizing: Sizing,
+  scope: Scope,
   start: Start,
-  marks_centre: Bool,
-  edit found: Findings,
+  take sizing: Sizing,
+  edit walker: Walker,
 ) -> Sizing {
   if not holds_centres<Owner> { return sizing }
-  if holds_links<Owner> { found.apply_links(start.mention, start.channel) }
-  if marks_centre and found.channels.size == start.channel {
-    if sizing.width is some(width) { found.add_idle(:width(width)) }
-    if sizing.guard is some(guard) { found.add_idle(:guard(guard)) }
-    return Sizing {}
+  if holds_links<Owner> { walker.apply_links(start) }
+  walker.leave(scope, start, sizing)
+  Sizing {}
+}
+
+fn scope_of<R: record of Plan>() -> Scope {
+  for part in R {
+    if part.note is :centre { return :centre_record }
   }
 
-  if sizing.width is some(width) { found.add_width(width, start.channel) }
-  if sizing.guard is some(guard) { found.add_guard(guard, start.channel) }
-  found.judge_idle(start.idle, start.channel)
-  Sizing {}
+  :outer_record
 }
 
 // A part with no mark on it or in it is left alone, since it may be far larger than the channels.
@@ -83,24 +68,23 @@ fn needs_walk<Part: Plan>(mark: Mark?) -> Bool { mark is not none or holds_marks
 
 pub fn findings_of<T: Plan>(plan: T) -> Findings {
   _ = vetted_plan<T>
-  var found = Findings.new()
-  _ = plan.walk(none, "", edit found)
-  found
+  var walker = Walker.new()
+  _ = plan.walk(none, "", edit walker)
+  walker.into_findings()
 }
 
 every record of Plan is Plan {
-  fn walk(self, _mark: Mark?, path: Str, edit found: Findings) -> Sizing {
+  fn walk(self, _mark: Mark?, path: Str, edit walker: Walker) -> Sizing {
     _ = vetted_record<Self>
-    start = start_in(found)
-    var sizing = Sizing {}, marks_centre = false
+    start = walker.start()
+    var sizing = Sizing {}
     for part<F> in Self {
-      if part.note is :centre { marks_centre = true }
       if needs_walk<F>(part.note) {
-        sizing.add(self[part].walk(part.note, part_path(path, part.name, part.index), edit found))
+        sizing.add(self[part].walk(part.note, part_path(path, part.name, part.index), edit walker))
       }
     }
 
-    settle<Self>(sizing, start, marks_centre, edit found)
+    settle<Self>(scope_of<Self>(), start, sizing, edit walker)
   }
 
   fn survey(edit seen: Seen) -> Contents {
@@ -116,9 +100,9 @@ every record of Plan is Plan {
 }
 
 every variant of Plan is Plan {
-  fn walk(self, _mark: Mark?, path: Str, edit found: Findings) -> Sizing {
+  fn walk(self, _mark: Mark?, path: Str, edit walker: Walker) -> Sizing {
     _ = vetted_variant<Self>
-    start = start_in(found)
+    start = walker.start()
     var sizing = Sizing {}
     match self {
       for case(values) => {
@@ -132,14 +116,14 @@ every variant of Plan is Plan {
           }
 
           if needs_walk<F>(case.note) {
-            sizing.add(values[part].walk(case.note, value_path, edit found))
+            sizing.add(values[part].walk(case.note, value_path, edit walker))
           }
         }
       }
     }
 
     // A case that's marked as a centre holds nothing else, so it has no width or guard to strand.
-    settle<Self>(sizing, start, marks_centre: false, edit found)
+    settle<Self>(:outer_record, start, sizing, edit walker)
   }
 
   fn survey(edit seen: Seen) -> Contents {
@@ -158,9 +142,9 @@ every variant of Plan is Plan {
 
 // A refined or distinct type, a Box or a Frozen adds nothing to the path.
 every wrapper of Plan is Plan {
-  fn walk(self, mark: Mark?, path: Str, edit found: Findings) -> Sizing {
+  fn walk(self, mark: Mark?, path: Str, edit walker: Walker) -> Sizing {
     var sizing = Sizing {}
-    for part in Self { sizing.add(self[part].walk(mark, path, edit found)) }
+    for part in Self { sizing.add(self[part].walk(mark, path, edit walker)) }
     sizing
   }
 
@@ -173,48 +157,48 @@ every wrapper of Plan is Plan {
 }
 
 Optional<T: Plan> is Plan {
-  fn walk(self, mark: Mark?, path: Str, edit found: Findings) -> Sizing {
-    if self is some(value) { value.walk(mark, path, edit found) } else { Sizing {} }
+  fn walk(self, mark: Mark?, path: Str, edit walker: Walker) -> Sizing {
+    if self is some(value) { value.walk(mark, path, edit walker) } else { Sizing {} }
   }
 
   fn survey(edit seen: Seen) -> Contents { T.survey(edit seen) }
 }
 
 Read<T: Plan> is Plan {
-  fn walk(self, mark: Mark?, path: Str, edit found: Findings) -> Sizing {
-    T.walk(self, mark, path, edit found)
+  fn walk(self, mark: Mark?, path: Str, edit walker: Walker) -> Sizing {
+    T.walk(self, mark, path, edit walker)
   }
 
   fn survey(edit seen: Seen) -> Contents { T.survey(edit seen) }
 }
 
 List<T: Plan> is Plan {
-  fn walk(self, mark: Mark?, path: Str, edit found: Findings) -> Sizing {
-    walk_items(self, mark, path, edit found)
+  fn walk(self, mark: Mark?, path: Str, edit walker: Walker) -> Sizing {
+    walk_items(self, mark, path, edit walker)
   }
 
   fn survey(edit seen: Seen) -> Contents { T.survey(edit seen).collected() }
 }
 
 Slice<T: Plan> is Plan {
-  fn walk(self, mark: Mark?, path: Str, edit found: Findings) -> Sizing {
-    walk_items(self, mark, path, edit found)
+  fn walk(self, mark: Mark?, path: Str, edit walker: Walker) -> Sizing {
+    walk_items(self, mark, path, edit walker)
   }
 
   fn survey(edit seen: Seen) -> Contents { T.survey(edit seen).collected() }
 }
 
 Array<T: Plan, n> is Plan {
-  fn walk(self, mark: Mark?, path: Str, edit found: Findings) -> Sizing {
-    walk_items(self, mark, path, edit found)
+  fn walk(self, mark: Mark?, path: Str, edit walker: Walker) -> Sizing {
+    walk_items(self, mark, path, edit walker)
   }
 
   fn survey(edit seen: Seen) -> Contents { T.survey(edit seen).collected(up_to_two(n)) }
 }
 
 Deque<T: Plan> is Plan {
-  fn walk(self, mark: Mark?, path: Str, edit found: Findings) -> Sizing {
-    for at, item in self { walk_item(item, mark, item_path(path, at), edit found) }
+  fn walk(self, mark: Mark?, path: Str, edit walker: Walker) -> Sizing {
+    for at, item in self { walk_item(item, mark, item_path(path, at), edit walker) }
     Sizing {}
   }
 
@@ -222,18 +206,18 @@ Deque<T: Plan> is Plan {
 }
 
 Set<T: Plan + Copy> is Plan {
-  fn walk(self, mark: Mark?, path: Str, edit found: Findings) -> Sizing {
-    walk_items(@keys(), mark, path, edit found)
+  fn walk(self, mark: Mark?, path: Str, edit walker: Walker) -> Sizing {
+    walk_items(@keys(), mark, path, edit walker)
   }
 
   fn survey(edit seen: Seen) -> Contents { T.survey(edit seen).collected() }
 }
 
 Map<K: Plan + Shown + Copy, V: Plan> is Plan {
-  fn walk(self, mark: Mark?, path: Str, edit found: Findings) -> Sizing {
+  fn walk(self, mark: Mark?, path: Str, edit walker: Walker) -> Sizing {
     _ = vetted_key<K>
     for at, label in labels_for(@map((key, _) => printed(key))) {
-      walk_item(@value_at(at), mark, entry_path(path, label), edit found)
+      walk_item(@value_at(at), mark, entry_path(path, label), edit walker)
     }
 
     Sizing {}
@@ -244,16 +228,16 @@ Map<K: Plan + Shown + Copy, V: Plan> is Plan {
   }
 }
 
-fn walk_items<T: Plan>(items: [T], mark: Mark?, path: Str, edit found: Findings) -> Sizing {
-  for at, item in items { walk_item(item, mark, item_path(path, at), edit found) }
+fn walk_items<T: Plan>(items: [T], mark: Mark?, path: Str, edit walker: Walker) -> Sizing {
+  for at, item in items { walk_item(item, mark, item_path(path, at), edit walker) }
   Sizing {}
 }
 
 // `mark` is the collection's. `fibres` stops here, so that it isn't for an inner collection too.
-fn walk_item<T: Plan>(item: T, mark: Mark?, path: Str, edit found: Findings) {
-  start = start_in(found)
+fn walk_item<T: Plan>(item: T, mark: Mark?, path: Str, edit walker: Walker) {
+  start = walker.start()
   is_fibre = mark is :fibres
-  _ = item.walk(if is_fibre { none } else { mark }, path, edit found)
-  if is_fibre { found.add_fibre(start.channel) }
-  found.forget_idle(start.idle)
+  _ = item.walk(if is_fibre { none } else { mark }, path, edit walker)
+  if is_fibre { walker.add_fibre(start) }
+  walker.leave_item(start)
 }
