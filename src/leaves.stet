@@ -7,35 +7,35 @@ part of walk
 
 // An integer that can hold megahertz, or name a link. The others are too narrow for one step of the
 // grid, or may not fit in an Int.
-trait Markable { mhz(self) -> Int uses nothing }
+trait MegahertzOrName { as_int(self) -> Int uses nothing }
 
-Int is Markable {
-  fn mhz(self) -> Int { self }
+Int is MegahertzOrName {
+  fn as_int(self) -> Int { self }
 }
 
-i32 is Markable {
-  fn mhz(self) -> Int { self }
+i32 is MegahertzOrName {
+  fn as_int(self) -> Int { self }
 }
 
-u32 is Markable {
-  fn mhz(self) -> Int { self }
+u32 is MegahertzOrName {
+  fn as_int(self) -> Int { self }
 }
 
-i16 is Markable {
-  fn mhz(self) -> Int { self }
+i16 is MegahertzOrName {
+  fn as_int(self) -> Int { self }
 }
 
-u16 is Markable {
-  fn mhz(self) -> Int { self }
+u16 is MegahertzOrName {
+  fn as_int(self) -> Int { self }
 }
 
-every Markable is Plan {
+every MegahertzOrName is Plan {
   fn walk(self, mark: Mark?, path: Str, edit walker: Walker) -> Sizing {
     match mark {
-      some(:centre) => walker.add_centre(Field { path, mhz: @mhz() })
-      some(:width) => return Sizing { width: Field { path, mhz: @mhz() } }
-      some(:guard) => return Sizing { guard: Field { path, mhz: @mhz() } }
-      some(:link) => walker.add_link(Link { path, name: "{@mhz()}" })
+      some(:centre) => walker.add_centre(Field { path, mhz: @as_int() })
+      some(:width) => return Sizing { width: Field { path, mhz: @as_int() } }
+      some(:guard) => return Sizing { guard: Field { path, mhz: @as_int() } }
+      some(:link) => walker.add_link(Link { path, name: "{@as_int()}" })
       some(:fibres) | none => {}
     }
 
@@ -48,37 +48,37 @@ every Markable is Plan {
 }
 
 // A type that can only be marked as a link.
-trait Naming { link_name(self) -> Text uses nothing }
+trait NameOnly { link_name(self) -> Text uses nothing }
 
-Text is Naming {
+Text is NameOnly {
   fn link_name(self) -> Text { self }
 }
 
-Str is Naming {
+Str is NameOnly {
   fn link_name(self) -> Text { self }
 }
 
-i8 is Naming {
+i8 is NameOnly {
   fn link_name(self) -> Text { "{self}" }
 }
 
-u8 is Naming {
+u8 is NameOnly {
   fn link_name(self) -> Text { "{self}" }
 }
 
-u64 is Naming {
+u64 is NameOnly {
   fn link_name(self) -> Text { "{self}" }
 }
 
-i128 is Naming {
+i128 is NameOnly {
   fn link_name(self) -> Text { "{self}" }
 }
 
-every Index is Naming {
+every Index is NameOnly {
   fn link_name(self) -> Text { "{Int(self)}" }
 }
 
-every Naming is Plan {
+every NameOnly is Plan {
   fn walk(self, mark: Mark?, path: Str, edit walker: Walker) -> Sizing {
     if mark is :link { walker.add_link(Link { path, name: @link_name() }) }
     Sizing {}

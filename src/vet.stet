@@ -2,6 +2,9 @@
 
 part of walk
 
+// Where a field or a case is declared, which is where its refusal is shown.
+type SourcePosition = type_parts.Place
+
 // A walk names these constants for each type that it meets, so a refusal stops the user's build.
 const vetted_plan<T: Plan>: () = vet_plan<T>()
 const vetted_record<R: record of Plan>: () = vet_record<R>()
@@ -68,10 +71,10 @@ fn vet_key<K: Plan>() {
 }
 
 // `offered` says whether the earlier parts give their owner a width or a guard to apply.
-fn vet_part<F: Plan>(name: Str, place: Place, mark: Mark?, edit offered: Set<Mark>) {
+fn vet_part<F: Plan>(name: Str, at: SourcePosition, mark: Mark?, edit offered: Set<Mark>) {
   var contents = contents_of<F>()
   if mark is some(own) {
-    if unmet_need<F>(own, contents) is some(need) { fail refusal(name, place, need) }
+    if unmet_need<F>(own, contents) is some(need) { fail refusal(name, at, need) }
     contents.marks.add(own)
   }
 
@@ -83,13 +86,13 @@ fn vet_part<F: Plan>(name: Str, place: Place, mark: Mark?, edit offered: Set<Mar
     if contents.is_collection {
       fail refusal(
         name,
-        place,
+        at,
         "is a collection of {offer}s with no centres, so it's unclear which applies.",
       )
     }
 
     if offered.has(offer) {
-      fail refusal(name, place, "is a second {offer}, so it's unclear which applies.")
+      fail refusal(name, at, "is a second {offer}, so it's unclear which applies.")
     }
 
     offered.add(offer)
@@ -122,6 +125,6 @@ fn unused_mark_in(contents: Contents) -> Text {
   contents.reuse_field.map(name => " The mark on `{name}` would apply to no centre.") else ""
 }
 
-fn refusal(name: Str, place: Place, reason: Str) -> Refused {
-  Refused { message: "`{name}` {reason}", at: place }
+fn refusal(name: Str, at: SourcePosition, reason: Str) -> Refused {
+  Refused { message: "`{name}` {reason}", at }
 }

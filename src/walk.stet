@@ -2,7 +2,7 @@
 
 part leaves, survey, vet
 
-import type_parts { Array, Optional, Place, Read, Refused, Slice }
+import type_parts { Array, Optional, Read, Refused, Slice }
 import ./findings { Findings }
 import ./paths { entry_path, item_path, labels_for, part_path, printed }
 import ./slots { Field, Link }
