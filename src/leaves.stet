@@ -43,7 +43,7 @@ every MegahertzOrName is Plan {
   }
 
   fn survey(edit _seen: Seen) -> Contents {
-    Contents { is_integer: true, is_name: true, room: Room { integers: 1 } }
+    Contents { leaf: :megahertz_or_name, room: Room { centres_if_marked: 1 } }
   }
 }
 
@@ -84,7 +84,7 @@ every NameOnly is Plan {
     Sizing {}
   }
 
-  fn survey(edit _seen: Seen) -> Contents { Contents { is_name: true } }
+  fn survey(edit _seen: Seen) -> Contents { Contents { leaf: :name_only } }
 }
 
 // A type that can't be marked, and has nothing inside it that can.

@@ -83,7 +83,7 @@ fn vet_part<F: Plan>(name: Str, at: SourcePosition, mark: Mark?, edit offered: S
   for offer in contents.marks {
     // Links add up. A field that's marked as fibres and has no centres is refused by its own name.
     if offer is :link | :fibres { continue }
-    if contents.is_collection {
+    if contents.is_collection() {
       fail refusal(
         name,
         at,
@@ -102,17 +102,17 @@ fn vet_part<F: Plan>(name: Str, at: SourcePosition, mark: Mark?, edit offered: S
 // Returns what a field with this mark has to hold, if it doesn't.
 fn unmet_need<F: Plan>(mark: Mark, contents: Contents) -> Text? {
   match mark {
-    :centre | :width | :guard => if not contents.is_integer {
+    :centre | :width | :guard => if contents.leaf is not :megahertz_or_name {
       return "is marked as a {mark}, so it has to hold whole megahertz, in an Int, i32, u32, i16 or u16."
     }
-    :fibres => if not (contents.is_collection and contents.marks.has(:centre)) {
+    :fibres => if not (contents.is_collection() and contents.marks.has(:centre)) {
       return "is marked as fibres, so it has to be a collection of parts that can hold centres."
     } else if not has_room_for_two_per_item<F>() {
       return "is marked as fibres, but an item can't hold two centres, so the mark would turn off their overlaps. If the items share a fibre, remove the mark. If they don't, make each a list of channels."
     }
-    :link => if contents.is_map {
+    :link => if contents.nesting is :in_map {
       return "is marked as a link, but a Map's names could be its keys or its values. Mark a list of the names instead, or leave the Map unmarked and make its values records that mark their own names."
-    } else if not contents.is_name {
+    } else if contents.leaf is :unmarkable {
       return "is marked as a link, so it has to hold text or a whole number, or a collection of them."
     }
   }

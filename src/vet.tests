@@ -33,6 +33,7 @@ test "only whole megahertz can be marked" {
   expect record_refusal<Holder<Tone>>() == reason
   expect record_refusal<Holder<Map<Text, List<u32?>>>>() == "accepted"
   expect record_refusal<Holder<Distinct<Distinct<Int>>>>() == "accepted"
+  expect record_refusal<Holder<[Int; 0]>>() == "accepted"
 }
 
 data TwoGuards { low: Int, high: Int }

@@ -34,8 +34,7 @@ pub trait Plan reads {
   // around it to apply. `mark` is that of the field that the value is in.
   internal walk(self, mark: Mark?, path: Str, edit walker: Walker) -> Sizing uses nothing
 
-  // Says what values of the type can hold. `seen` has the types that the survey has already
-  // counted, so that it ends on a type that contains itself.
+  // Says what values of the type can hold. `seen` has the types that the survey has already met.
   internal survey(edit seen: Seen) -> Contents uses nothing
 }
 
@@ -88,14 +87,15 @@ every record of Plan is Plan {
   }
 
   fn survey(edit seen: Seen) -> Contents {
-    if seen.meet(Self.facts.full_name) is some(room) { return Contents { room } }
-    var contents = Contents {}
-    for part<F> in Self {
-      name = part_path(Self.facts.name, part.name, part.index)
-      contents.add_part(F.survey(edit seen), name, part.note)
-    }
+    survey_once(Self.facts.full_name, edit seen, (edit inner) => {
+      var contents = Contents {}
+      for part<F> in Self {
+        name = part_path(Self.facts.name, part.name, part.index)
+        contents.add_part(F.survey(edit inner), name, part.note)
+      }
 
-    seen.finish(Self.facts.full_name, contents)
+      contents
+    })
   }
 }
 
@@ -127,16 +127,17 @@ every variant of Plan is Plan {
   }
 
   fn survey(edit seen: Seen) -> Contents {
-    if seen.meet(Self.facts.full_name) is some(room) { return Contents { room } }
-    var contents = Contents {}
-    for case in Self {
-      name = "{Self.facts.name}.{case.name}"
-      var values = Contents {}
-      for part<F> in case { values.add_part(F.survey(edit seen), name, case.note) }
-      contents.add_case(values)
-    }
+    survey_once(Self.facts.full_name, edit seen, (edit inner) => {
+      var contents = Contents {}
+      for case in Self {
+        name = "{Self.facts.name}.{case.name}"
+        var values = Contents {}
+        for part<F> in case { values.add_part(F.survey(edit inner), name, case.note) }
+        contents.add_case(values)
+      }
 
-    seen.finish(Self.facts.full_name, contents)
+      contents
+    })
   }
 }
 
@@ -149,10 +150,11 @@ every wrapper of Plan is Plan {
   }
 
   fn survey(edit seen: Seen) -> Contents {
-    if seen.meet(Self.facts.full_name) is some(room) { return Contents { room } }
-    var contents = Contents {}
-    for part<F> in Self { contents = F.survey(edit seen) }
-    seen.finish(Self.facts.full_name, contents)
+    survey_once(Self.facts.full_name, edit seen, (edit inner) => {
+      var contents = Contents {}
+      for part<F> in Self { contents = F.survey(edit inner) }
+      contents
+    })
   }
 }
 
@@ -224,7 +226,7 @@ Map<K: Plan + Shown + Copy, V: Plan> is Plan {
   }
 
   fn survey(edit seen: Seen) -> Contents {
-    Contents { ..V.survey(edit seen).collected(), is_map: true }
+    Contents { ..V.survey(edit seen).collected(), nesting: :in_map }
   }
 }
 
