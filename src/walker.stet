@@ -71,6 +71,8 @@ pub fn Walker.leave(edit self, scope: Scope, start: Start, take sizing: Sizing) 
     == if old sizing.width is some(width) { old @found.widths + [width] } else { old @found.widths }
   claim @found.guards
     == if old sizing.guard is some(guard) { old @found.guards + [guard] } else { old @found.guards }
+  claim if start.channel >= old @found.channels.size { @found.channels == old @found.channels }
+  claim @found.fibres == old @found.fibres and @found.mentions == old @found.mentions
 
   if sizing.width is some(width) { @found.add_width(width, start.channel) }
   if sizing.guard is some(guard) { @found.add_guard(guard, start.channel) }
