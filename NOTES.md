@@ -26,12 +26,4 @@
 - A link's name may be a Text, a Str, an integer of any size or an index type. A wrapper's own way of printing plays no part, and a negative number keeps its sign.
 - A path starts inside the checked value. It has `.name` for a field or a variant's case, `.0` for an unnamed part of a tuple or of a case with several values, `[2]` for a position in a collection (a Set's too), and `["east"]` for a Map's key, as that key prints. Optionals and wrappers add nothing.
 - If two of a Map's keys print alike, or one prints as another followed by `]`, every key of that Map gets its position too, counted from 0, as in `[#2: shelf 1]`.
-- Every item of a collection that's marked `fibres` is a fibre of its own, even if another item, or another collection's, has the same name or key.
-- A guard is added in full on each side, and neighbours don't share one. So two neighbours need the sum of their guards between them.
-- Problems come in this order: off-grid centres, bad widths, centres with no width, negative fields, zeros, blank links, padded links, centres out of range, stranded fields, and then overlaps from the low end of the spectrum up. An overlap names first the slot that's earlier in the plan.
-- For stranded fields, a tuple or a variant's case is a record, and an optional or a wrapper isn't a collection. A marked field counts only in the record that declares it, so a record that holds a variant with a case marked `centre` has no such field.
-- A stranded width or guard is checked like any other too, so it may also be reported as negative. A guard of 0 can be stranded.
-- A guard needn't be a multiple of anything.
-- An optional that's none counts as absent, so it isn't a zero or a blank link, and a width or a guard further out applies, or else the default width.
-- A Map's keys have to be printable, and can't have marked fields. A key of another package's type with private fields, such as a `time.Timestamp`, has to go in a record of the operator's own that skips it. `centre` or `fibres` on a Map is for its values.
-- A marked case has to hold exactly one value. In a variant that holds centres, a case with none can't have a width, a guard or a link.
+- A Map's key of another package's type with private fields, such as a `time.Timestamp`, has to go in a record of the operator's own that skips it.
