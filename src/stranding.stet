@@ -15,7 +15,7 @@ inline fn Walker.track_stranding(edit self, scope: Scope, start: Start, take siz
   proved require sizing.is_listed_in(@found)
 
   spec has_centres = start.channel < old @found.channels.size
-  spec becomes_idle = scope is :centre_record and not (old sizing).is_empty()
+  spec becomes_idle = scope is :centre_record and old sizing != Sizing { width: none, guard: none }
   claim @idle
     == if scope is :item or has_centres {
       (old @idle).first_items(start.idle)
